@@ -1,0 +1,76 @@
+// Decides what the registries' answers add up to. Every list here is in rank order, best first.
+
+// What a registry holds about a pet. It may withhold any of it.
+pub data Record { pet: Text? = none, owner: Text? = none, contact: Text? = none }
+
+// How asking one registry ended. Anything but a clear reply is `missing`.
+pub type Answer = found(Record) | no_record | missing(reason: Text)
+
+pub data Finding { registry: Text, answer: Answer }
+pub data Match { registry: Text, record: Record }
+
+// A registry that didn't answer, and why.
+pub data Gap { registry: Text, reason: Text }
+
+pub type Verdict =
+  | confirmed(Match)
+  | provisional(Match, gaps_above: List<Gap>)
+  | unregistered
+  | inconclusive(gaps: List<Gap>)
+
+spec fn gaps_in(findings: [Finding]) -> [Gap] {
+  findings.filter_map(finding => match finding.answer {
+    :missing(reason) => Gap { registry: finding.registry, reason }
+    :found(_) | :no_record => none
+  })
+}
+
+spec fn is_best_match(findings: [Finding], rank: Int) -> Bool {
+  0 <= rank < findings.size
+    and findings[rank].answer is :found(_)
+    and every above in 0..rank { findings[above].answer is not :found(_) }
+}
+
+pub fn decide(findings: [Finding]) -> Verdict {
+  // With nobody to ask, "every registry has no record" would be true of any chip.
+  proved require findings.size > 0
+
+  claim (result is :unregistered) == every finding in findings { finding.answer is :no_record }
+
+  // The best match is confirmed if all those above it have no record, and is otherwise provisional.
+  claim every rank, finding in findings {
+    if is_best_match(findings, rank) and finding.answer is :found(record) {
+      if every above in 0..rank { findings[above].answer is :no_record } {
+        result == :confirmed(Match { registry: finding.registry, record })
+      } else {
+        result is :provisional(best, gaps)
+          and best == Match { registry: finding.registry, record }
+          and gaps == gaps_in(findings[..rank])
+      }
+    }
+  }
+
+  claim if result is :inconclusive(gaps) { gaps == gaps_in(findings) and gaps.size > 0 }
+
+  // The harm: an owner who was found is never left out of the result, and none is ever made up.
+  claim (result is :confirmed(_) | :provisional(_, _))
+    == any finding in findings { finding.answer is :found(_) }
+
+  var gaps = List<Gap>()
+  for rank, finding in findings {
+    invariant gaps == gaps_in(findings[..rank])
+    invariant every above in 0..rank { findings[above].answer is not :found(_) }
+    invariant gaps.is_empty() == every above in 0..rank { findings[above].answer is :no_record }
+
+    match finding.answer {
+      :found(record) => {
+        best = Match { registry: finding.registry, record }
+        return if gaps.is_empty() { :confirmed(best) } else { :provisional(best, gaps) }
+      }
+      :no_record => {}
+      :missing(reason) => gaps.push(Gap { registry: finding.registry, reason })
+    }
+  }
+
+  if gaps.is_empty() { :unregistered } else { :inconclusive(gaps) }
+}
