@@ -1,0 +1,53 @@
+// What a registry's reply to `GET /chips/NUMBER` means. README.md describes the interface.
+import json { Json }
+import web
+import ./chip { Chip }
+import ./verdict { Answer, Record }
+
+type Status = registered | no_record
+
+data Body is Json {
+  chip: Text,
+  status: Status,
+  pet: Text? = none,
+  owner: Text? = none,
+  contact: Text? = none,
+}
+
+// Strict, so that a body with two statuses isn't taken for either of them.
+fn parse_body(bytes: [u8]) -> Body? {
+  json.decode_strict<Body>(bytes, ignores_unknown_names: true) catch _ { none }
+}
+
+// Whether a whole 200 reply gives this status for this very chip.
+spec fn states(sent: web.SendResult, chip: Chip, status: Status) -> Bool {
+  sent is :response(response)
+    and response.status == 200
+    and not response.truncated
+    and parse_body(response.body) is some(body)
+    and body.chip == chip.number
+    and body.status == status
+}
+
+pub fn read(sent: web.SendResult, chip: Chip) -> Answer {
+  claim if result is :no_record { states(sent, chip, :no_record) }
+  claim (result is :found(_)) == states(sent, chip, :registered)
+
+  :response(response) = sent else return :missing(sent.describe())
+
+  // A 404 isn't "no record", since a wrong address or a proxy gives one for every chip.
+  if response.status != 200 {
+    return :missing("it replied with HTTP status {response.status}")
+  }
+
+  if response.truncated { return :missing("its reply was cut short") }
+  body = parse_body(response.body) else return :missing("its reply couldn't be understood")
+  if body.chip != chip.number { return :missing("its reply was about another chip") }
+
+  record = Record { pet: body.pet, owner: body.owner, contact: body.contact }
+  match body.status {
+    :registered => :found(record)
+    :no_record if record == Record {} => :no_record
+    :no_record => :missing("its reply denied having a record, but gave details from one")
+  }
+}
