@@ -1,0 +1,42 @@
+// Words a verdict for shelter staff, and gives it an exit code for scripts.
+import printf
+import ./chip { Chip }
+import ./verdict { Gap, Match, Verdict }
+
+// No verdict has 1 or 2, so a run that went wrong can't be taken for one.
+pub table exit_code(verdict: Verdict) -> u8 {
+  :confirmed(_)      => 0
+  :provisional(_, _) => 3
+  :unregistered      => 4
+  :inconclusive(_)   => 5
+}
+
+pub fn text(verdict: Verdict, chip: Chip) -> Text {
+  match verdict {
+    :confirmed(best) => "MATCH: " + match_lines(best, chip)
+    :provisional(best, gaps) => "PROVISIONAL MATCH: "
+      + match_lines(best, chip)
+      + "A higher-ranked registry may have a different record. No answer from:\n"
+      + gap_lines(gaps)
+    :unregistered => "UNREGISTERED: every registry says it has no record of chip {chip.number}.\n"
+    :inconclusive(gaps) => "INCONCLUSIVE: chip {chip.number} may still be registered. "
+      + "No answer from:\n"
+      + gap_lines(gaps)
+  }
+}
+
+fn match_lines(best: Match, chip: Chip) -> Text {
+  "chip {chip.number} is registered with {printable(best.registry)}.\n"
+    + labeled_line("Pet", best.record.pet else "not given")
+    + labeled_line("Owner", best.record.owner else "not given")
+    + labeled_line("Contact", best.record.contact else "not given")
+}
+
+fn gap_lines(gaps: [Gap]) -> Text {
+  gaps.map(gap => labeled_line(gap.registry, gap.reason)).join("")
+}
+
+fn labeled_line(label: Str, value: Str) -> Text { "  {printable(label)}: {printable(value)}\n" }
+
+// Keeps other people's text from adding a line to the report, or from controlling the terminal.
+fn printable(text: Str) -> Text { printf.replace_control_chars(text) }
