@@ -1,0 +1,46 @@
+// Reads the user's list of registries.
+import json { Json }
+import settings
+import system
+import web
+import ./registry { Registry }
+
+// The registries to ask, best first.
+pub type Ranking = List<Registry> where it.size > 0
+
+pub data Entry is Json { name: Name, url: system.Setting }
+type Name = Text where not it.is_blank(), "can't be blank"
+
+fn Entry.has_url_of(self, other: Entry) -> Bool {
+  @url.trim_suffix("/") == other.url.trim_suffix("/")
+}
+
+pub type Invalid { problem: Text }
+
+pub Invalid is Shown {
+  fn text(self) -> LogLine { system.unquoted_line(@problem) }
+}
+
+pub fn from_entries(entries: [Entry]) -> Ranking {
+  var registries = List<Registry>()
+  for rank, entry in entries {
+    // Results name registries, so each name has to mean one.
+    if entries[..rank].any(above => above.name == entry.name) {
+      fail Invalid { problem: "two registries are named {entry.name}" }
+    }
+
+    not_a_url = Invalid { problem: "the url of {entry.name} isn't a usable http or https address" }
+    url = settings.parse_url(entry.url) else fail not_a_url
+    site = web.site(url) catch _ { fail not_a_url }
+
+    // An entry that was copied and only renamed would answer for a registry that was never asked.
+    if entries[..rank].first_where(above => above.has_url_of(entry)) is some(above) {
+      fail Invalid { problem: "{above.name} and {entry.name} have the same url" }
+    }
+
+    registries.push(Registry { name: entry.name, site })
+  }
+
+  if registries.is_empty() { fail Invalid { problem: "no registries are listed" } }
+  registries
+}
