@@ -130,6 +130,42 @@ test "a slow registry may use the whole deadline" {
   })
 }
 
+// ## Stopping early
+
+test "a match at the top doesn't wait for anybody" {
+  with_chip_listed_at(["first"], () => {
+    set_peer("first", :slow(1s))
+    set_peer("second", :stall)
+    set_peer("third", :stall)
+    expect search_taking(1s) == confirmed("first")
+  })
+}
+
+test "a match waits for those above it, and not for those below" {
+  with_chip_listed_at(["second"], () => {
+    set_peer("first", :slow(2s))
+    set_peer("third", :stall)
+    expect search_taking(2s) == confirmed("second")
+  })
+}
+
+test "a provisional match is given once nothing can improve on it" {
+  with_chip_listed_at(["second"], () => {
+    set_peer("first", :status(403))
+    set_peer("second", :slow(1s))
+    set_peer("third", :stall)
+    expect search_taking(1s) == provisional("second", "  first: it replied with HTTP status 403\n")
+  })
+}
+
+test "one registry's failure doesn't stop the wait for a better match" {
+  with_chip_listed_at(["second", "third"], () => {
+    set_peer("first", :status(403))
+    set_peer("second", :slow(4s))
+    expect search_taking(4s) == provisional("second", "  first: it replied with HTTP status 403\n")
+  })
+}
+
 // ## Input and output
 
 test "the chip is looked up in its plain spelling" {

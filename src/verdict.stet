@@ -74,3 +74,46 @@ pub fn decide(findings: [Finding]) -> Verdict {
 
   if gaps.is_empty() { :unregistered } else { :inconclusive(gaps) }
 }
+
+// Whether the verdict is already fixed. A registry that's still being asked has none in `so_far`.
+pub fn is_settled(so_far: [Answer?]) -> Bool {
+  // It waits for a registry exactly when no match has been found above that one.
+  claim result == every rank, answer in so_far {
+    if answer is none {
+      any above in 0..rank { so_far[above] is some(:found(_)) }
+    }
+  }
+
+  for answer in so_far {
+    match answer {
+      none => return false
+      some(:found(_)) => return true
+      some(:no_record | :missing(_)) => {}
+    }
+  }
+
+  true
+}
+
+// The harm: stopping early never changes the verdict, whatever the rest would have said.
+pub proof fn stopping_early_is_safe(so_far: [Answer?], stopped: [Finding], finished: [Finding]) {
+  require so_far.size > 0 and so_far.size == stopped.size == finished.size
+  require is_settled(so_far)
+  require every rank, answer in so_far {
+    if answer is some(given) {
+      stopped[rank].answer == given and finished[rank] == stopped[rank]
+    }
+  }
+
+  claim decide(stopped) == decide(finished)
+
+  // The two agree as far as the best match, or all the way if there's none.
+  if so_far.find_where(answer => answer is some(:found(_))) is some(best) {
+    prove every rank in 0..=best { so_far[rank] is not none and stopped[rank] == finished[rank] }
+    prove stopped[..best] == finished[..best]
+    prove is_best_match(stopped, best) and is_best_match(finished, best)
+  } else {
+    prove every rank in 0..so_far.size { so_far[rank] is not none }
+    prove stopped == finished
+  }
+}

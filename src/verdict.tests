@@ -30,3 +30,12 @@ test "with no match, any missing answer makes it inconclusive, even the lowest-r
   expect decide(ranked([:no_record, :missing("slow")]))
     == :inconclusive([Gap { registry: "r1", reason: "slow" }])
 }
+
+test "it's settled just when no outstanding answer could change the verdict" {
+  choices: List<Answer?> = [none, :found(rex), :no_record, :missing("down")]
+  so_far = List.filled_by(4, _ => choices[each(0..4)])
+
+  endings: List<Answer> = [:found(tom), :no_record, :missing("slow")]
+  verdicts = endings.map(ending => decide(ranked(so_far.map(answer => answer else ending))))
+  expect is_settled(so_far) == verdicts.all(verdict => verdict == verdicts[0])
+}
