@@ -1,9 +1,10 @@
 // These tests run the real main against three fake registries, on a simulated network and clock.
 import json
 import sim
+import tasks
 import server/scenarios {
-  Behavior, CommandResult, FakeResponse, PeerRequest, Peers, checkpoint, peer_address, run_command,
-  set_peer, set_peer_behavior, start_command, write_file,
+  Behavior, CommandResult, FakeResponse, PeerRequest, PeerResponse, Peers, checkpoint, peer_address,
+  run_command, set_peer, set_peer_behavior, start_command, write_file,
 }
 
 with scenarios
@@ -163,6 +164,77 @@ test "one registry's failure doesn't stop the wait for a better match" {
     set_peer("first", :status(403))
     set_peer("second", :slow(4s))
     expect search_taking(4s) == provisional("second", "  first: it replied with HTTP status 403\n")
+  })
+}
+
+// ## Retries
+
+test "a registry that recovers late in the deadline is still heard" {
+  failure: PeerResponse = each(:status(500), :status(503), :status(429), :status(408), :drop, :down)
+  with_chip_listed_at(["first", "second"], () => {
+    set_peer("first", failure)
+    process = start_command("{number} --deadline 60s")
+    _ = tasks.sleep(58s)
+    set_peer("first", :ok)
+    expect process.wait_for_exit(1100ms) == 0
+    expect process.stdout() == confirmed("first").stdout
+  })
+}
+
+test "a registry that keeps failing is retried at a gentle pace, but not past the deadline" {
+  with_chip_listed_at([], () => {
+    set_peer("second", :status(503))
+    since = checkpoint()
+    started = Clock.monotonic()
+    expect run_command(number) == inconclusive("  second: it replied with HTTP status 503\n")
+    expect 9s <= Clock.monotonic() - started <= 10s
+
+    // The waits are 100, 200, 400 and 800 ms and then 1 s, each shortened by up to half.
+    expect 13 <= since.outgoing_calls("GET").count(call => call.peer == "second") <= 23
+    expect since.outgoing_calls("GET").count(call => call.peer != "second") == 2
+  })
+}
+
+test "a failure that won't pass isn't retried" {
+  behavior = each(
+    Behavior { response: :status(404) },
+    Behavior { response: :status(401) },
+    Behavior { response: :status(302), headers: [("location", "/chips/{number}")] },
+    Behavior { body: "<html>" },
+    Behavior { response: :status(503), headers: [("retry-after", "3600")] },
+  )
+  with_chip_listed_at([], () => {
+    set_peer_behavior("first", behavior)
+    since = checkpoint()
+    expect search_taking(0s).exit_code == 5
+    expect since.outgoing_calls("GET").size == 3
+  })
+}
+
+test "a registry that asks for a wait gets it" {
+  with_chip_listed_at([], () => {
+    set_peer_behavior("first", Behavior { response: :status(429), headers: [("retry-after", "4")] })
+    since = checkpoint()
+    expect search_taking(8s) == inconclusive("  first: it replied with HTTP status 429\n")
+    expect since.outgoing_calls("GET").count(call => call.peer == "first") == 3
+  })
+}
+
+test "a retry that runs out of time still says what went wrong before" {
+  with_chip_listed_at([], () => {
+    set_peer_behavior("first", Behavior { response: :status(503), delay: 6s })
+    expect search_taking(10s) == inconclusive(
+      "  first: time ran out on a retry (before that, it replied with HTTP status 503)\n"
+    )
+  })
+}
+
+test "retries stop when the verdict is settled" {
+  with_chip_listed_at(["first"], () => {
+    set_peer("first", :slow(2s))
+    set_peer("second", :status(503))
+    set_peer_behavior("third", Behavior { response: :status(429), headers: [("retry-after", "8")] })
+    expect search_taking(2s) == confirmed("first")
   })
 }
 

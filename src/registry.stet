@@ -1,4 +1,5 @@
 // Asks one registry about a chip.
+import backoff
 import tasks
 import web
 import ./chip { Chip }
@@ -7,11 +8,38 @@ import ./verdict { Answer }
 
 pub data Registry { name: Text, site: web.Site }
 
-// Sets no time limit of its own, so call it under a deadline.
+const first_retry_delay = 100ms
+const max_retry_delay = 1s
+
+// Retries brief failures for as long as it's allowed to wait, so call it under a deadline.
 pub fn Registry.ask(self, chip: Chip) -> Answer {
-  answer = reply.read(@call(chip), chip)
-  if answer is :missing(_) and tasks.is_canceled() { return :missing("time ran out") }
-  answer
+  var retries = backoff.Backoff.new(Int.max_value(), first_retry_delay, max_retry_delay)
+  var if_time_runs_out = "time ran out"
+  loop {
+    sent = @call(chip)
+    answer = reply.read(sent, chip)
+    :missing(reason) = answer else return answer
+    if tasks.is_canceled() { return :missing(if_time_runs_out) }
+    if not may_be_brief(sent) or not retries.wait(at_least: requested_wait(sent)) { return answer }
+    if_time_runs_out = "time ran out on a retry (before that, {reason})"
+  }
+}
+
+// Whether a call that gave no answer could give one if it were made again.
+fn may_be_brief(sent: web.SendResult) -> Bool {
+  match sent {
+    // A reply with no stated length may be unreadable only because the connection dropped.
+    :response(response) if response.status == 200 => response.maybe_truncated
+    :response(response) => response.status is 408 | 429 | 500..=599
+    :not_sent(cause) => not cause.is_lasting()
+    :lost(_) | :truncated(_, _) | :timed_out => true
+    :too_large(_, _) | :invalid(_) | :canceled(_) => false
+  }
+}
+
+fn requested_wait(sent: web.SendResult) -> Duration {
+  :response(response) = sent else return 0s
+  response.retry_after(Clock.now()) else 0s
 }
 
 fn Registry.call(self, chip: Chip) -> web.SendResult {
