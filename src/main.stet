@@ -3,6 +3,7 @@ import cli
 import client
 import io
 import settings
+import sockets
 import ./chip
 import ./ranking
 import ./report
@@ -27,6 +28,9 @@ type Deadline = Duration where it > 0s, "has to be more than zero"
 const output_lost: u8 = 1
 const bad_input: u8 = 2
 
+// After a signal, the program is killed if it hasn't ended in this time.
+const time_to_stop = 2s
+
 fn load_ranking() -> ranking.Ranking {
   entries = settings.load(() => {
     file = cli.given<Options>().registries?.path() else "registries.json"
@@ -45,8 +49,16 @@ fn main() -> u8 {
   registries = load_ranking() catch e { return io.report(bad_input, "chipsearch: {e}") }
 
   // The report says why each call failed, so the client needn't log it too.
-  verdict = with Http = client.new_pool(quiet: true) {
-    search.run(registries, scanned, options.deadline)
+  (verdict, interrupt) = with Http = client.new_pool(quiet: true) {
+    sockets.until_signal([:int, :term, :hup], time_to_stop, () => {
+      search.run(registries, scanned, options.deadline)
+    })
+  }
+
+  // The verdict of an interrupted search would blame registries that weren't given their time.
+  if interrupt is some(signal) {
+    Signals.exit_with_signal(signal)  // Shells expect this, and it takes effect when main returns.
+    return io.report(signal.exit_code(), "chipsearch: interrupted, so there's no result")
   }
 
   io.write_stdout(report.text(verdict, scanned)) catch e {

@@ -2,6 +2,7 @@
 import json
 import sim
 import tasks
+import unix
 import server/scenarios {
   Behavior, CommandResult, FakeResponse, PeerRequest, PeerResponse, Peers, checkpoint, peer_address,
   run_command, set_peer, set_peer_behavior, start_command, write_file,
@@ -235,6 +236,27 @@ test "retries stop when the verdict is settled" {
     set_peer("second", :status(503))
     set_peer_behavior("third", Behavior { response: :status(429), headers: [("retry-after", "8")] })
     expect search_taking(2s) == confirmed("first")
+  })
+}
+
+// ## Interrupts
+
+test "an interrupt stops calls and retries at once, and gives no result" {
+  (signal, exit_code) =
+    each((unix.SignalKind.int, 130), (unix.SignalKind.term, 143), (unix.SignalKind.hup, 129))
+  holders: List<Text> = each([], ["third"])
+  with_chip_listed_at(holders, () => {
+    set_peer("first", :stall)
+    set_peer("second", :status(503))
+    process = start_command(number)
+    _ = tasks.sleep(3s)
+
+    since = checkpoint()
+    process.signal(signal)
+    expect process.wait_for_exit(10ms) == exit_code
+    expect process.stdout() == ""
+    expect process.stderr() == "chipsearch: interrupted, so there's no result\n"
+    expect since.outgoing_calls("GET").is_empty()
   })
 }
 
