@@ -41,6 +41,8 @@ fn load_ranking() -> ranking.Ranking {
 }
 
 fn main() -> u8 {
+  claim if result == 4 { search.run returned :unregistered }
+
   options = cli.read<Options>("chipsearch") catch e { return cli.report(e) }
   scanned = chip.parse(options.chip) else return io.report(
     bad_input,

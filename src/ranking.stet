@@ -22,6 +22,11 @@ pub Invalid is Shown {
 }
 
 pub fn from_entries(entries: [Entry]) -> Ranking {
+  // No registry is left out, and none changes rank.
+  claim if succeeds {
+    result.map(registry => registry.name) == entries.map(entry => entry.name)
+  }
+
   var registries = List<Registry>()
   for rank, entry in entries {
     // Results name registries, so each name has to mean one.

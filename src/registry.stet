@@ -13,6 +13,12 @@ const max_retry_delay = 1s
 
 // Retries brief failures for as long as it's allowed to wait, so call it under a deadline.
 pub fn Registry.ask(self, chip: Chip) -> Answer {
+  claim if result is :no_record {
+    any Registry.call(called, asked) returned sent {
+      called == self and asked == chip and reply.states(sent, chip, :no_record)
+    }
+  }
+
   var retries = backoff.Backoff.new(Int.max_value(), first_retry_delay, max_retry_delay)
   var if_time_runs_out = "time ran out"
   loop {

@@ -20,7 +20,7 @@ fn parse_body(bytes: [u8]) -> Body? {
 }
 
 // Whether a whole 200 reply gives this status for this very chip.
-spec fn states(sent: web.SendResult, chip: Chip, status: Status) -> Bool {
+pub spec fn states(sent: web.SendResult, chip: Chip, status: Status) -> Bool {
   sent is :response(response)
     and response.status == 200
     and not response.truncated

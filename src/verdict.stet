@@ -56,6 +56,14 @@ pub fn decide(findings: [Finding]) -> Verdict {
   claim (result is :confirmed(_) | :provisional(_, _))
     == any finding in findings { finding.answer is :found(_) }
 
+  // Nor is an owner confirmed while a registry above might name another.
+  claim if result is :confirmed(best) {
+    any rank, finding in findings {
+      finding == Finding { registry: best.registry, answer: :found(best.record) }
+        and every above in 0..rank { findings[above].answer is :no_record }
+    }
+  }
+
   var gaps = List<Gap>()
   for rank, finding in findings {
     invariant gaps == gaps_in(findings[..rank])
