@@ -230,6 +230,37 @@ test "a retry that runs out of time still says what went wrong before" {
   })
 }
 
+test "a call that stalls is made again" {
+  with_chip_listed_at(["first"], () => {
+    set_peer("first", :stall)
+    process = start_command(number)
+
+    // The first backup, at 2 s, stalls too. It's given up at 4 s, and the next one is made at 5 s.
+    _ = tasks.sleep(each(1s, 3s))
+    set_peer("first", :ok)
+    expect process.wait_for_exit(2100ms) == 0
+    expect process.stdout() == confirmed("first").stdout
+  })
+}
+
+test "a backup call that fails doesn't end the slow call, and is paced like any retry" {
+  (failure, call_count) = each(
+    (Behavior { response: :status(503) }, 6),
+    (Behavior { response: :status(429), headers: [("retry-after", "3")] }, 3),
+    (Behavior { response: :status(403) }, 2),
+  )
+  with_chip_listed_at(["first"], () => {
+    set_peer("first", :slow(6500ms))
+    since = checkpoint()
+    process = start_command(number)
+    _ = tasks.sleep(1s)
+    set_peer_behavior("first", failure)
+    expect process.wait_for_exit(5600ms) == 0
+    expect process.stdout() == confirmed("first").stdout
+    expect since.outgoing_calls("GET").count(call => call.peer == "first") == call_count
+  })
+}
+
 test "retries stop when the verdict is settled" {
   with_chip_listed_at(["first"], () => {
     set_peer("first", :slow(2s))
@@ -257,6 +288,79 @@ test "an interrupt stops calls and retries at once, and gives no result" {
     expect process.stdout() == ""
     expect process.stderr() == "chipsearch: interrupted, so there's no result\n"
     expect since.outgoing_calls("GET").is_empty()
+  })
+}
+
+// ## Any mix of answers, delays and faults
+
+type Says = listed | not_listed | forbidden
+
+// With a deadline of 4.5 s, a reply after 5 s is too late. So few values make ties common.
+data Script { says: Says, seconds: Delay }
+type Delay = Int where 0 <= it <= 5
+
+// What the spec asks for, and when: it goes down the ranking, waiting for each registry in turn.
+fn model(scripts: [Script]) -> (CommandResult, Duration) {
+  var waited = 0s, gaps = ""
+  for rank, script in scripts {
+    name = names[rank]
+    waited = max(waited, min(1s * script.seconds, 4.5s))
+    if script.seconds == 5 {
+      gaps += "  {name}: time ran out\n"
+    } else if script.says is :forbidden {
+      gaps += "  {name}: it replied with HTTP status 403\n"
+    } else if script.says is :listed {
+      return (if gaps == "" { confirmed(name) } else { provisional(name, gaps) }, waited)
+    }
+  }
+
+  (if gaps == "" { unregistered() } else { inconclusive(gaps) }, waited)
+}
+
+test "the result and its timing match a plain model" (scripts: [Script; 3]) {
+  with_chip_listed_at([], () => {
+    for rank, script in scripts {
+      if script.says is :listed { Peers.holders.push(names[rank]) }
+      response: PeerResponse = if script.says is :forbidden { :status(403) } else { :ok }
+      behavior = Behavior { response, delay: 1s * script.seconds }
+      set_peer_behavior(names[rank], behavior, optional: true)
+    }
+
+    (expected, time) = model(scripts)
+    expect search_taking(time, "--deadline 4500ms") == expected
+  })
+}
+
+test "whatever fails, a listed chip is never unregistered, nor a lesser match confirmed" {
+  with_chip_listed_at(["second", "third"], () => {
+    for name in names { set_peer(name, :flaky(50), optional: true) }
+
+    // Only the network's faults and the order of tasks vary here, so every run gives a verdict.
+    run = simulate(only: [], () => run_command("{number} --deadline 2s"))
+    names_second = run.stdout.contains("\n  second: ")
+    expect match run.exit_code {
+      0 => run == confirmed("second")
+      3 => run.stdout.contains(match_lines("second")) and run.stdout.contains("\n  first: ")
+        or run.stdout.contains(match_lines("third")) and names_second
+      5 => names_second and run.stdout.contains("\n  third: ")
+      else => false
+    }
+  })
+}
+
+test "one lost call or reply doesn't change the result" {
+  with_chip_listed_at(["third"], () => {
+    // A program that's killed has no result to check, and signals have a test of their own.
+    run = simulate(except: [:crash, :power_loss], () => run_command("{number} --deadline 10m"))
+
+    // The simulation also breaks the disk and standard output.
+    if run.stderr.starts_with(`chipsearch: "registries.json" can't be read: `) {
+      expect run.exit_code == 2 and run.stdout == ""
+    } else if run.stderr.starts_with("chipsearch: the result couldn't be written: ") {
+      expect run.exit_code == 1
+    } else {
+      expect run == confirmed("third")
+    }
   })
 }
 

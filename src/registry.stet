@@ -11,10 +11,13 @@ pub data Registry { name: Text, site: web.Site }
 const first_retry_delay = 100ms
 const max_retry_delay = 1s
 
+// How long a call may go unanswered before another is made beside it.
+const patience = 2s
+
 // Retries brief failures for as long as it's allowed to wait, so call it under a deadline.
 pub fn Registry.ask(self, chip: Chip) -> Answer {
   claim if result is :no_record {
-    any Registry.call(called, asked) returned sent {
+    any Registry.call(called, asked, _) returned sent {
       called == self and asked == chip and reply.states(sent, chip, :no_record)
     }
   }
@@ -22,13 +25,34 @@ pub fn Registry.ask(self, chip: Chip) -> Answer {
   var retries = backoff.Backoff.new(Int.max_value(), first_retry_delay, max_retry_delay)
   var if_time_runs_out = "time ran out"
   loop {
-    sent = @call(chip)
+    sent = @attempt(chip)
     answer = reply.read(sent, chip)
     :missing(reason) = answer else return answer
     if tasks.is_canceled() { return :missing(if_time_runs_out) }
     if not may_be_brief(sent) or not retries.wait(at_least: requested_wait(sent)) { return answer }
     if_time_runs_out = "time ran out on a retry (before that, {reason})"
   }
+}
+
+// A stalled connection looks just like a slow registry. Hanging up would lose the slow registry's
+// answer, and waiting would never retry the stall, so the call stays open while others are made.
+fn Registry.attempt(self, chip: Chip) -> web.SendResult {
+  (sent, backup) = tasks.race(() => @call(chip, forever), () => @call_as_backup(chip))
+  backup else sent
+}
+
+// Returns only with a clear answer, or with none once it's canceled, since returning ends the call
+// that it backs up.
+fn Registry.call_as_backup(self, chip: Chip) -> web.SendResult? {
+  var delay = patience, timeout = patience
+  while tasks.sleep(delay) is :woke {
+    sent = @call(chip, timeout)
+    if reply.read(sent, chip) is not :missing(_) { return sent }
+    delay = if may_be_brief(sent) { max(max_retry_delay, requested_wait(sent)) } else { forever }
+    timeout = timeout * 2
+  }
+
+  none
 }
 
 // Whether a call that gave no answer could give one if it were made again.
@@ -48,12 +72,11 @@ fn requested_wait(sent: web.SendResult) -> Duration {
   response.retry_after(Clock.now()) else 0s
 }
 
-fn Registry.call(self, chip: Chip) -> web.SendResult {
+fn Registry.call(self, chip: Chip, timeout: Duration) -> web.SendResult {
   request = web.Request {
     // A cache's "no record" may be older than the registration.
     headers: [("accept", "application/json"), ("cache-control", "no-cache")],
-    // A shorter limit would keep cutting off a slow registry that could have answered in time.
-    timeout: forever,
+    timeout,
   }
 
   web.Client { site: @site }.send("/chips/{chip.number}", request)
