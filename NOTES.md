@@ -20,3 +20,21 @@
 5. The search ends by the deadline, whatever the registries do. Until then, brief failures are
    retried.
 6. An interrupt stops every call, and is never mistaken for a result.
+
+## Other rules
+- Spaces, dashes, dots and asterisks in a chip number are dropped, and its letters are sent as
+  capitals.
+- The list of registries is refused whole if it's empty, or has a blank name, a repeated name, or a
+  bad or repeated URL.
+- Brief failures are a failed or dropped connection, a reply that's cut off, and the statuses 408,
+  429 and 5xx. Other statuses, an untrusted certificate and an unreadable reply aren't retried,
+  unless that reply gave no length and so may have been cut off. Redirects aren't followed.
+- Retries wait 100 ms, doubling to 1 s, less a random part of up to half. A longer Retry-After is
+  obeyed. A registry is given up on as soon as its next wait would pass the deadline.
+- A call that's unanswered after 2 s stays open, and backup calls are made beside it, one at a time.
+  The first gets 2 s, and each later one twice as long as the last. The first clear answer counts.
+- A "no record" reply that also gives a pet, an owner or a contact is a missing answer.
+- A provisional match waits for every registry above it, even after one of them has failed, and
+  names only those above it.
+- SIGTERM and SIGHUP act as Ctrl-C does. The program then ends by the signal that it received.
+- Control characters in a registry's text are shown as U+FFFD.
