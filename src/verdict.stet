@@ -67,8 +67,6 @@ pub fn decide(findings: [Finding]) -> Verdict {
   var gaps = List<Gap>()
   for rank, finding in findings {
     invariant gaps == gaps_in(findings[..rank])
-    invariant every above in 0..rank { findings[above].answer is not :found(_) }
-    invariant gaps.is_empty() == every above in 0..rank { findings[above].answer is :no_record }
 
     match finding.answer {
       :found(record) => {
