@@ -39,7 +39,8 @@ address would give one for every chip.
 ## What's proved
 - The command exits with 4 (unregistered) only if a call to each registry got a whole 200 reply that
   reads as "no record" for this chip. Parsing the reply's JSON is only tested.
-- The search confirms a match only if that registry gave it, and each one above had no record.
+- The search confirms a match only if that registry replied that it lists this chip, and each one
+  above it replied that it has no record. Reading the pet's and owner's details is only tested.
 - Given the registries' answers, the verdict is the one in the table. A match is the highest-ranked
   one, none is dropped or made up, and the missing answers that matter are all listed.
 - The rule for stopping waits for a registry exactly when no match has been found above it, and

@@ -22,6 +22,12 @@ pub fn Registry.ask(self, chip: Chip) -> Answer {
     }
   }
 
+  claim if result is :found(_) {
+    any Registry.call(called, asked, _) returned sent {
+      called == self and asked == chip and reply.states(sent, chip, :registered)
+    }
+  }
+
   var retries = backoff.Backoff.new(Int.max_value(), first_retry_delay, max_retry_delay)
   var if_time_runs_out = "time ran out"
   loop {
