@@ -49,5 +49,5 @@ address would give one for every chip.
 ## What's only tested
 The deadline, retries, canceling, interrupts, the printed words, the other exit codes, and reading
 chip numbers and the list of registries. The tests run the whole command against fake registries,
-with simulated faults and against a plain model, and test/run.py runs it over real sockets. They use
-plain HTTP only.
+with simulated faults and against a plain model, and test/run.py runs it over real sockets.
+test/https.py runs it over HTTPS, with good and bad certificates, and needs the openssl command.

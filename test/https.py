@@ -1,0 +1,121 @@
+#!/usr/bin/env python3
+# Tests the built program over HTTPS. The certificates are made afresh by the openssl command, and
+# SSL_CERT_FILE has the program trust this test's authority in place of the system's.
+import contextlib
+import os
+import signal
+import socket
+import ssl
+import subprocess
+import time
+
+from harness import PORT, Registries, Server, expect_result, finish, serve, start
+
+
+def openssl(arguments):
+    subprocess.run(["openssl", *arguments.split()], check=True, capture_output=True)
+
+
+NEW_KEY = "-newkey ec -pkeyopt ec_paramgen_curve:P-256 -nodes"
+
+
+def make_authority(name):
+    openssl(f"req -x509 {NEW_KEY} -subj /CN={name} -keyout {name}.key -out {name}.pem")
+
+
+class TlsRegistries(Registries):
+    def finish(self):
+        super().finish()
+        with contextlib.suppress(OSError):
+            self.connection.unwrap()  # This sends close_notify.
+
+
+class TlsServer(Server):
+    connections = handshakes = 0
+
+    def finish_request(self, request, address):
+        self.connections += 1
+        try:
+            connection = self.context.wrap_socket(request, server_side=True)
+        except OSError:
+            return  # The program refused the certificate, or no longer needs the answer.
+        self.handshakes += 1
+        with connection:
+            super().finish_request(connection, address)
+
+    def at(self, *behaviors):
+        return [f"https://localhost:{self.server_port}/{behavior}" for behavior in behaviors]
+
+
+def serve_tls(authority="authority", host="localhost", days=1):
+    server = TlsServer(("127.0.0.1", 0), TlsRegistries)
+    port = server.server_port
+    openssl(f"req {NEW_KEY} -subj /CN={host} -keyout {port}.key -out {port}.csr")
+    with open(f"{port}.ext", "w") as file:
+        file.write(f"subjectAltName=DNS:{host}\nextendedKeyUsage=serverAuth\n")
+    openssl(
+        f"x509 -req -in {port}.csr -extfile {port}.ext -days {days} -out {port}.pem"
+        f" -CA {authority}.pem -CAkey {authority}.key -set_serial {port}"
+    )
+
+    server.context = ssl.SSLContext(ssl.PROTOCOL_TLS_SERVER)
+    server.context.load_cert_chain(f"{port}.pem", f"{port}.key")
+    serve(server)
+    return server
+
+
+make_authority("authority")
+make_authority("stranger")
+os.environ["SSL_CERT_FILE"] = os.path.abspath("authority.pem")
+at = serve_tls().at
+
+# Each verdict. A match doesn't wait for the silent registry below it.
+expect_result(at("unlisted", "listed", "silent"), 0, "registered with r1.\n")
+expect_result(at("silent", "listed"), 3, "  r0: time ran out\n", deadline="3s")
+expect_result(at("unlisted", "unlisted"), 4, "UNREGISTERED")
+expect_result(at("unlisted", "silent"), 5, "  r1: time ran out\n", deadline="3s")
+
+# Broken replies are retried, and never count as "no record".
+for behavior in ["stalls-once", "cut-once", "cut-once-with-no-length"]:
+    expect_result(at(behavior), 0, "  Owner: Ann Lee\n")
+expect_result(at("unfinished"), 5, "  r0: ", deadline="1s")
+
+# A server that can't show that it's the registry is never asked, believed or tried again.
+for impostor, reason in [
+    (serve_tls(authority="stranger"), "isn't trusted"),
+    (serve_tls(host="other.example"), "doesn't have this host"),
+    (serve_tls(days=-1), "has expired"),
+]:
+    for urls, exit_code in [
+        (impostor.at("unlisted") + at("unlisted"), 5),
+        (impostor.at("listed") + at("unlisted"), 5),
+        (impostor.at("unlisted") + at("listed"), 3),
+    ]:
+        impostor.connections = impostor.handshakes = 0
+        code, stdout, stderr = finish(start(urls, "10m"))
+        gap = f"  r0: not sent, because the peer's certificate {reason}"
+        assert code == exit_code and gap in stdout and "  r1: " not in stdout, (code, stdout, stderr)
+        assert (impostor.connections, impostor.handshakes) == (1, 0), urls
+
+# A handshake that stalls is ended by an interrupt, by a match above it, and by the deadline.
+with socket.create_server(("127.0.0.1", PORT)) as listener:
+    mute = [f"https://localhost:{PORT}/mute"]
+    listener.settimeout(20)
+    process = start(mute, "10m")
+    with listener.accept()[0] as connection:
+        connection.settimeout(20)
+        assert connection.recv(1) == b"\x16"  # This begins a handshake.
+        process.send_signal(signal.SIGINT)
+        ending = finish(process)
+    assert ending == (-signal.SIGINT, "", "chipsearch: interrupted, so there's no result\n"), ending
+
+    started = time.monotonic()
+    expect_result(at("listed") + mute, 0, "registered with r0.\n")
+    assert time.monotonic() - started < 5
+
+    started = time.monotonic()
+    expect_result(mute, 5, "  r0: time ran out\n", deadline="1s")
+    assert 1 <= time.monotonic() - started < 5
+
+# Far more handshakes at once than any shelter needs.
+expect_result(at("unlisted") * 100, 4, "UNREGISTERED")
