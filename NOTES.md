@@ -30,9 +30,12 @@
   429 and 5xx. Other statuses, an untrusted certificate and an unreadable reply aren't retried,
   unless that reply gave no length and so may have been cut off. Redirects aren't followed.
 - Retries wait 100 ms, doubling to 1 s, less a random part of up to half. A longer Retry-After is
-  obeyed. A registry is given up on as soon as its next wait would pass the deadline.
+  obeyed by retries and backup calls alike, whichever call it was given to. A registry is given up
+  on as soon as its next wait would pass the deadline.
 - A call that's unanswered after 2 s stays open, and backup calls are made beside it, one at a time.
   The first gets 2 s, and each later one twice as long as the last. The first clear answer counts.
+- If a call fails while its backup is open, the backup stays open, and a retry doesn't wait for it.
+  Even a registry that's given up on isn't missing until that backup has ended.
 - A "no record" reply that also gives a pet, an owner or a contact is a missing answer.
 - A provisional match waits for every registry above it, even after one of them has failed, and
   names only those above it.

@@ -15,29 +15,55 @@ with scenarios
 const names: List<Text> = ["first", "second", "third"]
 const number = "985112345678901"
 
-// `holders` are the registries that list the chip.
-shared type Registries { holders: List<Text> = [] }
+shared type Registries {
+  holders: List<Text> = [],          // the registries that list the chip
+  replies: List<FakeResponse> = [],  // if there are any, what "first" says to each call in turn
+  call_times: List<Moment> = [],     // when those calls came
+}
 
 Registries is Peers {
   fn respond(edit self, request: PeerRequest) -> FakeResponse {
     ["GET", "chips", asked] = request.route else return FakeResponse { status: 404 }
     expect request.header("cache-control") == "no-cache"
 
-    body = json.object().put("chip", asked)
-    if asked != number or not @holders.has(request.peer) {
-      return FakeResponse { body: body.put("status", "no_record").finish() }
+    if request.peer == "first" and not @replies.is_empty() {
+      @call_times.push(request.at)
+      return @replies.get(@call_times.size - 1) else silence()
     }
 
-    FakeResponse {
-      body: body
-        .put("status", "registered")
-        .put("pet", "Rex")
-        .put("owner", "Owner at {request.peer}")
-        .put("contact", "555-0100")
-        .finish(),
+    if asked == number and @holders.has(request.peer) {
+      listing(request.peer)
+    } else {
+      denial(asked)
     }
   }
 }
+
+fn listing(name: Str) -> FakeResponse {
+  FakeResponse {
+    body: json.object()
+      .put("chip", number)
+      .put("status", "registered")
+      .put("pet", "Rex")
+      .put("owner", "Owner at {name}")
+      .put("contact", "555-0100")
+      .finish(),
+  }
+}
+
+fn denial(asked: Str = number) -> FakeResponse {
+  FakeResponse { body: json.object().put("chip", asked).put("status", "no_record").finish() }
+}
+
+fn come_back_in(wait: Duration) -> FakeResponse {
+  FakeResponse { status: 429, headers: [("retry-after", "{wait.seconds()}")] }
+}
+
+fn delayed(delay: Duration, reply: FakeResponse) -> FakeResponse {
+  FakeResponse { ..reply, delay_ms: delay.ms() }
+}
+
+fn silence() -> FakeResponse { delayed(1h, FakeResponse { status: 0 }) }
 
 with Peers = Registries {}
 
@@ -270,6 +296,74 @@ test "retries stop when the verdict is settled" {
   })
 }
 
+// ## A call and its backup
+
+// The first backup is made at 2 s, and may stay open until 4 s. The other registries have no
+// record.
+fn with_first_replying(replies: [FakeResponse], scene: fn()) {
+  Peers.replies = copy replies
+  with_chip_listed_at([], scene)
+}
+
+// When each call to "first" came, in whole seconds.
+fn call_seconds() -> List<Int> {
+  Peers.call_times.map(at => (at - Peers.call_times[0] + 10ms).seconds())
+}
+
+const unavailable = FakeResponse { status: 503 }
+const forbidden = FakeResponse { status: 403 }
+
+test "an open backup call is still heard after the first call fails" {
+  failure = each(unavailable, FakeResponse { status: 0 }, forbidden, come_back_in(1h))
+  (answer, expected) = each((listing("first"), confirmed("first")), (denial(), unregistered()))
+  with_first_replying([delayed(3s, failure), delayed(1500ms, answer)], () => {
+    expect search_taking(3500ms) == expected
+  })
+}
+
+test "a retry doesn't wait for a backup call that has stalled" {
+  with_first_replying([delayed(2950ms, unavailable), silence(), listing("first")], () => {
+    expect search_taking(3s) == confirmed("first")
+  })
+}
+
+test "a registry that's given up on is missing as soon as its backup call ends" {
+  (backup, time) = each((unavailable, 2500ms), (delayed(1s, unavailable), 3s), (silence(), 4s))
+  with_first_replying([delayed(2500ms, forbidden), backup], () => {
+    expect search_taking(time) == inconclusive("  first: it replied with HTTP status 403\n")
+    expect call_seconds() == [0, 2]
+  })
+}
+
+test "a wait that either call is told of holds back both retries and backups" {
+  (first, backup) = each(
+    (delayed(3s, unavailable), come_back_in(5s)),
+    (delayed(3s, come_back_in(4s)), silence()),
+    (delayed(3s, come_back_in(4s)), delayed(1500ms, come_back_in(1s))),
+    // The backup is told while the retry is already waiting.
+    (delayed(2990ms, unavailable), delayed(1s, come_back_in(4s))),
+  )
+  with_first_replying([first, backup, listing("first")], () => {
+    expect search_taking(7s) == confirmed("first")
+    expect call_seconds() == [0, 2, 7]
+  })
+}
+
+test "there's no retry if a backup call was told to wait until after the deadline" {
+  with_first_replying([delayed(3s, unavailable), come_back_in(1m), listing("first")], () => {
+    expect search_taking(3s) == inconclusive("  first: it replied with HTTP status 503\n")
+    expect call_seconds() == [0, 2]
+  })
+}
+
+test "each backup call gets twice as long, and a retry's backups start afresh" {
+  replies = [delayed(21s, unavailable), silence(), silence(), silence(), forbidden]
+  with_first_replying(replies, () => {
+    expect search_taking(30s, "--deadline 30s").exit_code == 5
+    expect call_seconds() == [0, 2, 5, 10, 19, 21, 23, 26]
+  })
+}
+
 // ## Interrupts
 
 test "an interrupt stops calls and retries at once, and gives no result" {
@@ -309,6 +403,9 @@ fn model(scripts: [Script]) -> (CommandResult, Duration) {
       gaps += "  {name}: time ran out\n"
     } else if script.says is :forbidden {
       gaps += "  {name}: it replied with HTTP status 403\n"
+
+      // A backup call was made at 2 s, and could still bring an answer until 4 s.
+      if script.seconds >= 2 { waited = max(waited, 4s) }
     } else if script.says is :listed {
       return (if gaps == "" { confirmed(name) } else { provisional(name, gaps) }, waited)
     }

@@ -3,6 +3,7 @@ import backoff
 import tasks
 import web
 import ./chip { Chip }
+import ./pace { Pace }
 import ./reply
 import ./verdict { Answer }
 
@@ -11,8 +12,15 @@ pub data Registry { name: Text, site: web.Site }
 const first_retry_delay = 100ms
 const max_retry_delay = 1s
 
-// How long a call may go unanswered before another is made beside it.
-const patience = 2s
+shared port Pacing = Pace {
+  hold_until,
+  hold_left,
+  begin_main_call,
+  end_main_call,
+  give_up,
+  next_backup_step,
+  end_backup,
+}
 
 // Retries brief failures for as long as it's allowed to wait, so call it under a deadline.
 pub fn Registry.ask(self, chip: Chip) -> Answer {
@@ -28,34 +36,67 @@ pub fn Registry.ask(self, chip: Chip) -> Answer {
     }
   }
 
+  // A stalled connection looks just like a slow registry. Hanging up would lose the slow registry's
+  // answer, and waiting would never retry the stall, so the call stays open while others are made.
+  (answer, backup) = with Pacing = Pace.new() {
+    tasks.all(
+      () => {
+        heard = @call_with_retries(chip)
+        if heard is not :missing(_) or not Pacing.give_up() { tasks.cancel_siblings() }
+        heard
+      },
+      () => {
+        heard = @call_as_backup(chip)
+        if heard is not none { tasks.cancel_siblings() }
+        heard
+      },
+    )
+  }
+
+  backup else answer
+}
+
+fn Registry.call_with_retries(self, chip: Chip) -> Answer {
   var retries = backoff.Backoff.new(Int.max_value(), first_retry_delay, max_retry_delay)
   var if_time_runs_out = "time ran out"
   loop {
-    sent = @attempt(chip)
+    Pacing.begin_main_call(Clock.monotonic())
+    sent = @call(chip, forever)
+    Pacing.end_main_call()
+
     answer = reply.read(sent, chip)
     :missing(reason) = answer else return answer
     if tasks.is_canceled() { return :missing(if_time_runs_out) }
-    if not may_be_brief(sent) or not retries.wait(at_least: requested_wait(sent)) { return answer }
+    note_requested_wait(sent)
+    if not may_be_brief(sent) or not wait_to_retry(edit retries) { return answer }
     if_time_runs_out = "time ran out on a retry (before that, {reason})"
   }
 }
 
-// A stalled connection looks just like a slow registry. Hanging up would lose the slow registry's
-// answer, and waiting would never retry the stall, so the call stays open while others are made.
-fn Registry.attempt(self, chip: Chip) -> web.SendResult {
-  (sent, backup) = tasks.race(() => @call(chip, forever), () => @call_as_backup(chip))
-  backup else sent
+// Returns false if there's no time for a retry.
+fn wait_to_retry(edit retries: backoff.Backoff) -> Bool {
+  while retries.wait(at_least: Pacing.hold_left(Clock.monotonic())) {
+    // Meanwhile, a backup call may have been told to wait longer.
+    if Pacing.hold_left(Clock.monotonic()) == 0s { return true }
+  }
+
+  false
 }
 
-// Returns only with a clear answer, or with none once it's canceled, since returning ends the call
-// that it backs up.
-fn Registry.call_as_backup(self, chip: Chip) -> web.SendResult? {
-  var delay = patience, timeout = patience
-  while tasks.sleep(delay) is :woke {
-    sent = @call(chip, timeout)
-    if reply.read(sent, chip) is not :missing(_) { return sent }
-    delay = if may_be_brief(sent) { max(max_retry_delay, requested_wait(sent)) } else { forever }
-    timeout = timeout * 2
+// Returns a clear answer, or none once it's canceled or the registry has been given up on.
+fn Registry.call_as_backup(self, chip: Chip) -> Answer? {
+  while not tasks.is_canceled() {
+    match Pacing.next_backup_step(Clock.monotonic()) {
+      :stop => break
+      :wait(time) => _ = tasks.sleep(time)
+      :call(timeout) => {
+        sent = @call(chip, timeout)
+        answer = reply.read(sent, chip)
+        if answer is not :missing(_) { return answer }
+        note_requested_wait(sent)
+        Pacing.end_backup(Clock.monotonic(), may_be_brief(sent))
+      }
+    }
   }
 
   none
@@ -73,9 +114,10 @@ fn may_be_brief(sent: web.SendResult) -> Bool {
   }
 }
 
-fn requested_wait(sent: web.SendResult) -> Duration {
-  :response(response) = sent else return 0s
-  response.retry_after(Clock.now()) else 0s
+fn note_requested_wait(sent: web.SendResult) {
+  if sent is :response(response) and response.retry_after(Clock.now()) is some(wait) {
+    Pacing.hold_until(Clock.monotonic() + wait)
+  }
 }
 
 fn Registry.call(self, chip: Chip, timeout: Duration) -> web.SendResult {
