@@ -428,6 +428,64 @@ test "the result and its timing match a plain model" (scripts: [Script; 3]) {
   })
 }
 
+type Reply = listed | not_listed | unavailable | dropped | forbidden | busy_for_3s | silent
+
+// The part of a second keeps a reply from coming just as its own call times out.
+data Turn { reply: Reply, seconds: Delay }
+fn Turn.delay(self) -> Duration { 1s * @seconds + 330ms }
+
+table response_for(reply: Reply) -> FakeResponse {
+  :listed      => listing("first")
+  :not_listed  => denial()
+  :unavailable => unavailable
+  :dropped     => FakeResponse { status: 0 }
+  :forbidden   => forbidden
+  :busy_for_3s => come_back_in(3s)
+  :silent      => silence()
+}
+
+// A fake's timer, and each trip to or from it, may be off by 1 ms. So a call can cross a reply.
+const slack = 5ms
+
+test "however a registry's calls overlap, it's heard and isn't hurried" (turns: [Turn; 6]) {
+  replies = turns.map(turn => {
+    if turn.reply is :silent { silence() } else { delayed(turn.delay(), response_for(turn.reply)) }
+  })
+
+  with_first_replying(replies, () => {
+    started = Clock.now()
+    run = run_command("{number} --deadline 12s")
+    ended = Clock.now()
+    expect ended - started < 12100ms
+
+    var last_words = List<Reply>()
+    for call, made in Peers.call_times.first_items(turns.size) {
+      turn = turns[call]
+      replied = made + turn.delay()
+      if replied <= ended + slack and ended < replied + slack { last_words.push(turn.reply) }
+
+      // The first call has no time limit, and every other has at least 2 s.
+      if call > 0 and turn.delay() > 2s { continue }
+      if turn.reply is :listed | :not_listed {
+        expect ended < replied + slack
+
+        // Only the deadline can keep it from being heard.
+        if run.exit_code == 5 { expect replied > started + 12s - slack }
+      } else if turn.reply is :busy_for_3s {
+        expect not Peers.call_times.any(later => replied + slack < later < replied + 3s - slack)
+      }
+    }
+
+    expect match run.exit_code {
+      0 => last_words.has(:listed) and run == confirmed("first")
+      4 => last_words.has(:not_listed) and run == unregistered()
+      // It gives up only on a refusal, or when a wait would pass the deadline.
+      5 => turns.any(turn => turn.reply is :forbidden) or ended - started >= 9s
+      else => false
+    }
+  })
+}
+
 test "whatever fails, a listed chip is never unregistered, nor a lesser match confirmed" {
   with_chip_listed_at(["second", "third"], () => {
     for name in names { set_peer(name, :flaky(50), optional: true) }
