@@ -24,16 +24,18 @@ shared port Pacing = Pace {
 
 // Retries brief failures for as long as it's allowed to wait, so call it under a deadline.
 pub fn Registry.ask(self, chip: Chip) -> Answer {
-  claim if result is :no_record {
-    any Registry.call(called, asked, _) returned sent {
-      called == self and asked == chip and reply.states(sent, chip, :no_record)
-    }
+  claim before Registry.call(called, asked, _) { called == self and asked == chip }
+  claim never uses network except [Registry.call]
+
+  // A clear answer is one that a reply gave.
+  claim if result is not :missing(_) {
+    any Registry.call(_, _, _) returned sent { reply.gives(sent, chip, result) }
   }
 
-  claim if result is :found(_) {
-    any Registry.call(called, asked, _) returned sent {
-      called == self and asked == chip and reply.states(sent, chip, :registered)
-    }
+  // The harm: no other reply can hide an owner, and a registry that answered is never blamed.
+  claim every Registry.call(_, _, _) returned sent {
+    (if reply.lists(sent, chip) { result is :found(_) })
+      and (if reply.gives(sent, chip, :no_record) { result is not :missing(_) })
   }
 
   // A stalled connection looks just like a slow registry. Hanging up would lose the slow registry's
@@ -53,7 +55,14 @@ pub fn Registry.ask(self, chip: Chip) -> Answer {
     )
   }
 
-  backup else answer
+  combine(answer, backup)
+}
+
+// Both calls can be answered at the same moment. If they disagree, the pet has an owner.
+table combine(answer: Answer, backup: Answer?) -> Answer {
+  :found(_) | _           => answer
+  _         | some(other) => other
+  _         | none        => answer
 }
 
 fn Registry.call_with_retries(self, chip: Chip) -> Answer {
@@ -121,6 +130,10 @@ fn note_requested_wait(sent: web.SendResult) {
 }
 
 fn Registry.call(self, chip: Chip, timeout: Duration) -> web.SendResult {
+  // It's this registry that's asked, and its reply is passed on untouched.
+  claim before web.Client.send(client, _, _) { client.site == @site }
+  claim web.Client.send returned (result)
+
   request = web.Request {
     // A cache's "no record" may be older than the registration.
     headers: [("accept", "application/json"), ("cache-control", "no-cache")],

@@ -19,19 +19,36 @@ fn parse_body(bytes: [u8]) -> Body? {
   json.decode_strict<Body>(bytes, ignores_unknown_names: true) catch _ { none }
 }
 
-// Whether a whole 200 reply gives this status for this very chip.
-pub spec fn states(sent: web.SendResult, chip: Chip, status: Status) -> Bool {
-  sent is :response(response)
-    and response.status == 200
-    and not response.truncated
-    and parse_body(response.body) is some(body)
-    and body.chip == chip.number
-    and body.status == status
+// The body of a whole 200 reply about this very chip.
+spec fn body_about(sent: web.SendResult, chip: Chip) -> Body? {
+  :response(response) = sent else return none
+  body = try parse_body(response.body)
+  if response.status == 200 and not response.truncated and body.chip == chip.number {
+    body
+  } else {
+    none
+  }
+}
+
+pub spec fn lists(sent: web.SendResult, chip: Chip) -> Bool {
+  body_about(sent, chip) is some(body) and body.status is :registered
+}
+
+// Whether the reply clearly gives this answer, with these very details.
+pub spec fn gives(sent: web.SendResult, chip: Chip, answer: Answer) -> Bool {
+  body = body_about(sent, chip) else return false
+  record = Record { pet: body.pet, owner: body.owner, contact: body.contact }
+  match answer {
+    :found(given) => body.status is :registered and given == record
+    :no_record => body.status is :no_record and record == Record {}
+    :missing(_) => false
+  }
 }
 
 pub fn read(sent: web.SendResult, chip: Chip) -> Answer {
-  claim if result is :no_record { states(sent, chip, :no_record) }
-  claim (result is :found(_)) == states(sent, chip, :registered)
+  claim (result is :no_record) == gives(sent, chip, :no_record)
+  claim (result is :found(_)) == lists(sent, chip)
+  claim if result is :found(_) { gives(sent, chip, result) }
 
   :response(response) = sent else return :missing(sent.describe())
 
