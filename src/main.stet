@@ -31,9 +31,11 @@ const bad_input: u8 = 2
 // After a signal, the program is killed if it hasn't ended in this time.
 const time_to_stop = 2s
 
+const default_file: Path = "registries.json"
+
 fn load_ranking() -> ranking.Ranking {
   entries = settings.load(() => {
-    file = cli.given<Options>().registries?.path() else "registries.json"
+    file = cli.given<Options>().registries?.path() else default_file
     settings.read_json<List<ranking.Entry>>(file)
   })
 
@@ -42,6 +44,26 @@ fn load_ranking() -> ranking.Ranking {
 
 fn main() -> u8 {
   claim if result == 4 { search.run returned :unregistered }
+
+  // The search is for the chip that was given, by the deadline that was given.
+  claim before search.run(_, searched, deadline) {
+    any cli.read<Options>(_, _, _, _, _) returned given {
+      chip.parse(given.chip) == searched and given.deadline == deadline
+    }
+  }
+
+  // It asks all the registries in the user's file, in that order.
+  claim before search.run(searched, _, _) {
+    any settings.read_json<List<ranking.Entry>>(_, _) returned entries {
+      ranking.follows(searched, entries)
+    }
+  }
+
+  claim before settings.read_json(file, _) {
+    any cli.given<Options>() returned options {
+      file == if options.registries is some(named) { named.path() } else { default_file }
+    }
+  }
 
   options = cli.read<Options>("chipsearch") catch e { return cli.report(e) }
   scanned = chip.parse(options.chip) else return io.report(

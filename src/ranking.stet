@@ -21,10 +21,25 @@ pub Invalid is Shown {
   fn text(self) -> LogLine { system.unquoted_line(@problem) }
 }
 
+spec fn site_of(entry: Entry) -> web.Site? {
+  web.site(try settings.parse_url(entry.url)) catch _ { none }
+}
+
+// No entry is left out or changes rank, and each keeps its own name and address.
+pub spec fn follows(registries: [Registry], entries: [Entry]) -> Bool {
+  registries.size == entries.size and every rank, entry in entries {
+    registries[rank].name == entry.name and site_of(entry) == registries[rank].site
+  }
+}
+
 pub fn from_entries(entries: [Entry]) -> Ranking {
-  // No registry is left out, and none changes rank.
+  claim if succeeds { follows(result, entries) }
+
+  // A name in a result means one registry.
   claim if succeeds {
-    result.map(registry => registry.name) == entries.map(entry => entry.name)
+    every rank in 0..result.size {
+      every above in 0..rank { result[above].name != result[rank].name }
+    }
   }
 
   var registries = List<Registry>()
