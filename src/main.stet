@@ -8,6 +8,7 @@ import ./chip
 import ./ranking
 import ./report
 import ./search
+import ./verdict { Verdict }
 
 // Searches ranked pet microchip registries for a chip.
 // Exits with 0 for a match, 3 for a provisional match, 4 if unregistered and 5 if inconclusive.
@@ -43,7 +44,27 @@ fn load_ranking() -> ranking.Ranking {
 }
 
 fn main() -> u8 {
+  // Each of these exit codes means its own verdict, from the one search that's made.
+  claim search.run.calls.size <= 1
+  claim never uses Exit except [cli.read]  // --help exits with 0.
+  claim if result == 0 { search.run returned :confirmed(_) }
+  claim if result == 3 { search.run returned :provisional(_, _) }
   claim if result == 4 { search.run returned :unregistered }
+  claim if result == 5 { search.run returned :inconclusive(_) }
+
+  // They also mean that the report was written. It's of that search, and nothing else is printed.
+  claim if result is 0 | 3 | 4 | 5 { io.write_stdout returned _ }
+  claim never uses Stdout except [io.write_stdout, cli.read, cli.report]
+  claim before io.write_stdout(output) {
+    any search.run(_, searched, _) returned verdict {
+      output == report.text(verdict, searched).bytes
+    }
+  }
+
+  // An interrupted search is never reported.
+  claim before io.write_stdout(_) {
+    any sockets.until_signal<Verdict>(_, _, _) returned (_, interrupt) { interrupt is none }
+  }
 
   // The search is for the chip that was given, by the deadline that was given.
   claim before search.run(_, searched, deadline) {
