@@ -11,7 +11,22 @@ pub table exit_code(verdict: Verdict) -> u8 {
   :inconclusive(_)   => 5
 }
 
+spec fn lines_for(gaps: [Gap]) -> [u8] {
+  gaps.flat_map(gap => "  {printable(gap.registry)}: {printable(gap.reason)}\n".bytes)
+}
+
 pub fn text(verdict: Verdict, chip: Chip) -> Text {
+  // Staff act on the first word.
+  claim result.starts_with("MATCH: ") == (verdict is :confirmed(_))
+  claim result.starts_with("PROVISIONAL MATCH: ") == (verdict is :provisional(_, _))
+  claim result.starts_with("UNREGISTERED: ") == (verdict is :unregistered)
+  claim result.starts_with("INCONCLUSIVE: ") == (verdict is :inconclusive(_))
+
+  // Each registry that didn't answer has its line.
+  claim if verdict is :provisional(_, gaps) | :inconclusive(gaps) {
+    result.ends_with(lines_for(gaps))
+  }
+
   match verdict {
     :confirmed(best) => "MATCH: " + match_lines(best, chip)
     :provisional(best, gaps) => "PROVISIONAL MATCH: "
@@ -33,7 +48,11 @@ fn match_lines(best: Match, chip: Chip) -> Text {
 }
 
 fn gap_lines(gaps: [Gap]) -> Text {
-  gaps.map(gap => labeled_line(gap.registry, gap.reason)).join("")
+  claim result.bytes == lines_for(gaps)
+
+  var lines = ""
+  for gap in gaps { lines += labeled_line(gap.registry, gap.reason) }
+  lines
 }
 
 fn labeled_line(label: Str, value: Str) -> Text { "  {printable(label)}: {printable(value)}\n" }
