@@ -26,9 +26,10 @@
   capitals.
 - The list of registries is refused whole if it's empty, or has a blank name, a repeated name, or a
   bad or repeated URL.
-- Brief failures are a failed or dropped connection, a reply that's cut off, and the statuses 408,
-  429 and 5xx. Other statuses, an untrusted certificate and an unreadable reply aren't retried,
-  unless that reply gave no length and so may have been cut off. Redirects aren't followed.
+- Brief failures are a failed or dropped connection, a 200 reply that's cut off, and the statuses
+  408, 429 and 5xx. Other statuses, an untrusted certificate, a reply of over 16 MiB and an
+  unreadable reply aren't retried, unless that last one gave no length and so may have been cut off.
+  Redirects aren't followed.
 - Retries wait 100 ms, doubling to 1 s, less a random part of up to half. A longer Retry-After is
   obeyed by retries and backup calls alike, whichever call it was given to. A registry is given up
   on as soon as its next wait would pass the deadline.

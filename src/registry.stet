@@ -138,6 +138,7 @@ fn Registry.call(self, chip: Chip, timeout: Duration) -> web.SendResult {
     // A cache's "no record" may be older than the registration.
     headers: [("accept", "application/json"), ("cache-control", "no-cache")],
     timeout,
+    truncate_body: true,  // This keeps the Retry-After of an error whose body breaks off.
   }
 
   web.Client { site: @site }.send("/chips/{chip.number}", request)

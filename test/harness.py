@@ -38,6 +38,19 @@ class Registries(http.server.BaseHTTPRequestHandler):
             self.reply(NO_RECORD, len(NO_RECORD) + 1)
         elif behavior == "huge":
             self.reply(NO_RECORD, 1 << 40)
+        elif behavior in ["endless", "endless-with-no-length"]:
+            self.reply(NO_RECORD, 1 << 40 if behavior == "endless" else None)
+            with contextlib.suppress(OSError):
+                while True:
+                    self.wfile.write(b" " * 65536)
+        elif behavior == "deeply-nested":
+            body = LISTED[:-1] + b', "extra": ' + b"[" * 8_000_000 + b"]" * 8_000_000 + b"}"
+            self.reply(body, len(body))
+        elif behavior == "busy-and-cut":
+            self.send_response(429)
+            self.send_header("Retry-After", "3600")
+            self.send_header("Content-Length", "10")
+            self.end_headers()
         elif behavior == "cut-once" and is_first_call:
             self.reply(LISTED[:20], len(LISTED))
         elif behavior == "cut-once-with-no-length":

@@ -32,7 +32,15 @@ assert 1 <= time.monotonic() - started < 5
 for behavior in ["stalls-once", "cut-once", "cut-once-with-no-length"]:
     expect_result(at(behavior), 0, "  Owner: Ann Lee\n")
 expect_result(at("unfinished"), 5, "  r0: ", deadline="1s")
-expect_result(at("huge"), 5, "  r0: ")
+expect_result(at("huge"), 5, "  r0: ", deadline="1s")
+
+# These aren't retried. The first two start with a whole "no record", which mustn't count.
+expect_result(at("endless"), 5, "  r0: its reply was cut short\n")
+expect_result(at("endless-with-no-length"), 5, "  r0: its reply was cut short\n")
+expect_result(at("busy-and-cut"), 5, "  r0: it replied with HTTP status 429\n")
+
+# A reply that's nearly as large as is allowed, and nested as deeply as it can be.
+expect_result(at("deeply-nested"), 0, "  Owner: Ann Lee\n")
 
 # Far more registries than any shelter has.
 expect_result(at("unlisted") * 500, 4, "UNREGISTERED")
