@@ -25,7 +25,7 @@
 - Spaces, dashes, dots and asterisks in a chip number are dropped, and its letters are sent as
   capitals.
 - The list of registries is refused whole if it's empty, or has a blank name, a repeated name, or a
-  bad or repeated URL.
+  bad or repeated URL. A host's case, the usual port or a last slash doesn't make a URL different.
 - Brief failures are a failed or dropped connection, a 200 reply that's cut off, and the statuses
   408, 429 and 5xx. Other statuses, an untrusted certificate, a reply of over 16 MiB and an
   unreadable reply aren't retried, unless that last one gave no length and so may have been cut off.

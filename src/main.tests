@@ -568,6 +568,36 @@ test "a faulty list of registries is refused whole" {
   })
 }
 
+test "one address can't stand for two registries by being spelled in two ways" {
+  respelled = each("https://A.Example/api", "https://a.example:443/api", "https://a.example/api/")
+  with_chip_listed_at([], () => {
+    expect search_with([entry("a", "https://a.example/api"), entry("b", respelled)])
+      == refused("a and b have the same url")
+  })
+}
+
+test "registries may share a host, and each is asked at its own address" {
+  with_chip_listed_at([], () => {
+    url = peer_address("first")
+    since = checkpoint()
+    _ = search_with([entry("a", "{url}/a"), entry("b", "{url}/A/"), entry("c", "{url}/a?key=1")])
+    expect since.outgoing_calls("GET").size == 3
+    for path in ["/a/chips/{number} ", "/A/chips/{number} ", "/a/chips/{number}?key=1 "] {
+      expect since.outgoing_calls("GET").count(call => call.contains(path)) == 1
+    }
+  })
+}
+
+// Here, a lenient reader would drop a registry.
+test "two entries or lists that have run together are refused" {
+  with_chip_listed_at([], () => {
+    glue = each(",", "}][\{")
+    first = entry("a", peer_address("first")).trim_suffix("}")
+    second = entry("b", peer_address("second")).trim_prefix("\{")
+    expect search_with([first + glue + second]).exit_code == 2
+  })
+}
+
 test "a result that couldn't be written doesn't get a verdict's exit code" {
   with_chip_listed_at([], () => {
     process = start_command(number)

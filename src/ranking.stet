@@ -11,8 +11,13 @@ pub type Ranking = List<Registry> where it.size > 0
 pub data Entry is Json { name: Name, url: system.Setting }
 type Name = Text where not it.is_blank(), "can't be blank"
 
-fn Entry.has_url_of(self, other: Entry) -> Bool {
-  @url.trim_suffix("/") == other.url.trim_suffix("/")
+// The url in one spelling. A host's case, the usual port and a last slash make no difference.
+fn Entry.plain_url(self) -> Text {
+  parts = Url.raw_parts(@url) else return "{@url}"
+  scheme = (parts.scheme else "").lower_ascii()
+  host = (parts.host else "").lower_ascii()
+  port = parts.port else if scheme == "https" { 443 } else { 80 }
+  "{scheme}://{host}:{port}{parts.path.trim_suffix("/")}?{parts.query else ""}"
 }
 
 pub type Invalid { problem: Text }
@@ -42,7 +47,7 @@ pub fn from_entries(entries: [Entry]) -> Ranking {
     }
   }
 
-  var registries = List<Registry>()
+  var registries = List<Registry>(), names_by_url = Map<Text, Text>()
   for rank, entry in entries {
     // Results name registries, so each name has to mean one.
     if entries[..rank].any(above => above.name == entry.name) {
@@ -54,10 +59,12 @@ pub fn from_entries(entries: [Entry]) -> Ranking {
     site = web.site(url) catch _ { fail not_a_url }
 
     // An entry that was copied and only renamed would answer for a registry that was never asked.
-    if entries[..rank].first_where(above => above.has_url_of(entry)) is some(above) {
-      fail Invalid { problem: "{above.name} and {entry.name} have the same url" }
+    plain_url = entry.plain_url()
+    if names_by_url.get(plain_url) is some(above) {
+      fail Invalid { problem: "{above} and {entry.name} have the same url" }
     }
 
+    names_by_url[plain_url] = entry.name
     registries.push(Registry { name: entry.name, site })
   }
 
