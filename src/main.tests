@@ -338,6 +338,7 @@ test "a registry that's given up on is missing as soon as its backup call ends" 
 test "a wait that either call is told of holds back both retries and backups" {
   (first, backup) = each(
     (delayed(3s, unavailable), come_back_in(5s)),
+    (delayed(3s, come_back_in(1s)), come_back_in(5s)),
     (delayed(3s, come_back_in(4s)), silence()),
     (delayed(3s, come_back_in(4s)), delayed(1500ms, come_back_in(1s))),
     // The backup is told while the retry is already waiting.
@@ -361,6 +362,13 @@ test "each backup call gets twice as long, and a retry's backups start afresh" {
   with_first_replying(replies, () => {
     expect search_taking(30s, "--deadline 30s").exit_code == 5
     expect call_seconds() == [0, 2, 5, 10, 19, 21, 23, 26]
+  })
+}
+
+test "a retry gets its 2 s, though an earlier backup call fails meanwhile" {
+  with_first_replying([delayed(3s, unavailable), delayed(1500ms, unavailable)], () => {
+    expect search_taking(6s, "--deadline 6s").exit_code == 5
+    expect call_seconds() == [0, 2, 3, 5]
   })
 }
 
@@ -559,8 +567,13 @@ test "a faulty list of registries is refused whole" {
       == refused("two registries are named a")
     expect search_with([good, entry("b", url)]) == refused("a and b have the same url")
     expect search_with([good, entry("b", "{url}/")]) == refused("a and b have the same url")
-    expect search_with([good, entry("b", "ftp://b.example")])
-      == refused("the url of b isn't a usable http or https address")
+    for bad in [
+      "ftp://b.example", "b.example", "https://b.example/a/../b", "https://b.example/#a",
+    ] {
+      expect search_with([good, entry("b", bad)])
+        == refused("the url of b isn't a usable http or https address")
+    }
+
     expect search_with([good, entry(" ", peer_address("second"))]).exit_code == 2
     expect search_with([good, `{"name":"b"}`]).exit_code == 2
     expect run_command("{number} --registries absent.json").exit_code == 2

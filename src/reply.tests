@@ -44,6 +44,11 @@ test "a reply that's cut off anywhere is no answer" {
   expect read_reply(200, no_record[..each(0..no_record.size)]) is :missing(_)
 }
 
+test "a reply that's too long is no answer, however it begins" {
+  response = web.Response { status: 200, body: copy no_record.bytes, truncated: true }
+  expect read(:response(response), scanned()) == :missing("its reply was cut short")
+}
+
 test "a reply about another chip is no answer" {
   status = each("no_record", "registered")
   expect read_reply(200, `{"chip":"012345679","status":"` + status + `"}`)
