@@ -37,17 +37,40 @@ unknown fields are ignored. Anything else is a missing answer. That includes a 4
 address would give one for every chip.
 
 ## What's proved
-- The command exits with 4 (unregistered) only if a call to each registry got a whole 200 reply that
-  reads as "no record" for this chip. Parsing the reply's JSON is only tested.
-- The search confirms a match only if that registry replied that it lists this chip, and each one
-  above it replied that it has no record. Reading the pet's and owner's details is only tested.
-- Given the registries' answers, the verdict is the one in the table. A match is the highest-ranked
-  one, none is dropped or made up, and the missing answers that matter are all listed.
-- The rule for stopping waits for a registry exactly when no match has been found above it, and
-  stopping by that rule can't change the verdict. That the search obeys it is only tested.
+- **What's searched.** The search is for the chip number that was given, with no digit lost, added
+  or changed. A number is accepted exactly when it has one of the three forms. Every entry read from
+  the list of registries is searched, in its order, under its own name and at its own address.
+- **Exit codes.** The command returns 0, 3, 4 or 5 only if its one search had that verdict, wasn't
+  interrupted, and had its report written. (`--help` also exits with 0.)
+- **Unregistered** needs a whole 200 reply from every registry that reads as "no record" for this
+  chip. If any reply that came in lists the chip, the result has a match.
+- **A match** is the highest-ranked one found, with the details that its registry's reply gave. It's
+  confirmed only if every registry above it replied that it has no record.
+- **Missing answers.** A provisional result names each registry above the match that gave no clear
+  answer, and an inconclusive one names all that gave none. One whose clear reply came in is never
+  named.
+- **The report** begins with its verdict's heading, and has a line for each registry named.
+- **The rule for stopping** waits for a registry exactly when no match has been found above it, and
+  stopping by that rule can't change the verdict.
+
+### Where the proofs stop
+- They start from what the libraries make of the command line, the list's JSON and URLs, and each
+  reply's HTTP and JSON. That parsing is only tested.
+- They show that a call goes to its registry's address. The `/chips/NUMBER` after that is only
+  tested, but a reply counts only if it repeats the number.
+- They say what a result means, and not that there will be one. That a good list is accepted, and
+  that a registry is given its time to reply, are only tested.
+- They say nothing about time. That the search stops when the rule says to is only tested.
 
 ## What's only tested
-The deadline, retries, canceling, interrupts, the printed words, the other exit codes, and reading
-chip numbers and the list of registries. The tests run the whole command against fake registries,
-with simulated faults and against a plain model, and test/run.py runs it over real sockets.
-test/https.py runs it over HTTPS, with good and bad certificates, and needs the openssl command.
+The deadline, retries, backup calls, Retry-After, canceling, which signals interrupt and how soon,
+the rest of the report's words (including how a match is printed), exit codes 1 and 2, refusing a
+list for a bad or repeated URL, and HTTPS.
+
+The tests run the whole command against fake registries, with simulated faults, with generated mixes
+of overlapping calls, and against a plain model. test/run.py runs it over real sockets.
+test/https.py runs it over HTTPS, with good and bad certificates, and needs the openssl command. It
+brings its own certificate authority, so the system's isn't tested. Nor is a name lookup that
+stalls.
+
+A blank name in the list and a deadline of zero are checked at run time, as they're read.
