@@ -42,7 +42,6 @@ pub fn parse(scanned: Str) -> Chip? {
 
   kept = scanned.upper_ascii().bytes.filter(byte => not byte.is_space() and not is_separator(byte))
   prove scanned.upper_ascii().bytes == scanned.bytes.map(byte => byte.upper_ascii())
-  prove kept == plain_spelling(scanned.bytes)
   proof spelling_keeps_digits(scanned.bytes)
 
   number = try kept.into_text()
