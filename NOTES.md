@@ -34,7 +34,8 @@
   obeyed by retries and backup calls alike, whichever call it was given to. A registry is given up
   on as soon as its next wait would pass the deadline.
 - A call that's unanswered after 2 s stays open, and backup calls are made beside it, one at a time.
-  The first gets 2 s, and each later one twice as long as the last. The first clear answer counts.
+  The first gets 2 s, and each later one twice as long as the last. The first clear answer counts,
+  and if two come together, a match beats "no record".
 - If a call fails while its backup is open, the backup stays open, and a retry doesn't wait for it.
   Even a registry that's given up on isn't missing until that backup has ended.
 - A "no record" reply that also gives a pet, an owner or a contact is a missing answer.

@@ -80,6 +80,7 @@ fn main() -> u8 {
     }
   }
 
+  // That file is the one that was named, or else the default.
   claim before settings.read_json(file, _) {
     any cli.given<Options>() returned options {
       file == if options.registries is some(named) { named.path() } else { default_file }

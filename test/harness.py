@@ -1,5 +1,5 @@
-# What the scripts share: fake registries, and running the built program, $PROGRAM. One server stands
-# in for many registries, and the first part of a registry's path says how it behaves.
+# What the scripts share: fake registries, and running the built program, $PROGRAM. One server
+# stands in for many registries, and the first part of a registry's path says how it behaves.
 import collections
 import contextlib
 import http.server

@@ -94,7 +94,8 @@ for impostor, reason in [
         impostor.connections = impostor.handshakes = 0
         code, stdout, stderr = finish(start(urls, "10m"))
         gap = f"  r0: not sent, because the peer's certificate {reason}"
-        assert code == exit_code and gap in stdout and "  r1: " not in stdout, (code, stdout, stderr)
+        assert code == exit_code and gap in stdout, (code, stdout, stderr)
+        assert "  r1: " not in stdout, stdout
         assert (impostor.connections, impostor.handshakes) == (1, 0), urls
 
 # A handshake that stalls is ended by an interrupt, by a match above it, and by the deadline.
