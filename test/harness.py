@@ -51,6 +51,8 @@ class Registries(http.server.BaseHTTPRequestHandler):
             self.send_header("Retry-After", "3600")
             self.send_header("Content-Length", "10")
             self.end_headers()
+        elif behavior == "no-length":
+            self.reply(LISTED, None)
         elif behavior == "cut-once" and is_first_call:
             self.reply(LISTED[:20], len(LISTED))
         elif behavior == "cut-once-with-no-length":

@@ -26,8 +26,9 @@ def make_authority(name):
 class TlsRegistries(Registries):
     def finish(self):
         super().finish()
-        with contextlib.suppress(OSError):
-            self.connection.unwrap()  # This sends close_notify.
+        if self.server.sends_close_notify:
+            with contextlib.suppress(OSError):
+                self.connection.unwrap()
 
 
 class TlsServer(Server):
@@ -47,8 +48,9 @@ class TlsServer(Server):
         return [f"https://localhost:{self.server_port}/{behavior}" for behavior in behaviors]
 
 
-def serve_tls(authority="authority", host="localhost", days=1):
+def serve_tls(authority="authority", host="localhost", days=1, sends_close_notify=True):
     server = TlsServer(("127.0.0.1", 0), TlsRegistries)
+    server.sends_close_notify = sends_close_notify
     port = server.server_port
     openssl(f"req {NEW_KEY} -subj /CN={host} -keyout {port}.key -out {port}.csr")
     with open(f"{port}.ext", "w") as file:
@@ -79,6 +81,10 @@ expect_result(at("unlisted", "silent"), 5, "  r1: time ran out\n", deadline="3s"
 for behavior in ["stalls-once", "cut-once", "cut-once-with-no-length"]:
     expect_result(at(behavior), 0, "  Owner: Ann Lee\n")
 expect_result(at("unfinished"), 5, "  r0: ", deadline="1s")
+
+# Many servers, Python's among them, hang up without TLS's close_notify.
+at_abrupt = serve_tls(sends_close_notify=False).at
+expect_result(at_abrupt("no-length"), 0, "  Owner: Ann Lee\n", deadline="5s")
 
 # A server that can't show that it's the registry is never asked, believed or tried again.
 for impostor, reason in [
