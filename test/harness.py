@@ -14,6 +14,7 @@ PORT = int(os.environ["PORT"])
 CHIP = "985112345678901"
 NO_RECORD = json.dumps({"chip": CHIP, "status": "no_record"}).encode()
 LISTED = json.dumps({"chip": CHIP, "status": "registered", "owner": "Ann Lee"}).encode()
+BODIES = {"unlisted": NO_RECORD, "listed": LISTED}
 
 call_counts = collections.Counter()
 stalled_calls = queue.Queue()  # Each is an event that's set when the program hangs up.
@@ -53,6 +54,12 @@ class Registries(http.server.BaseHTTPRequestHandler):
             self.end_headers()
         elif behavior == "no-length":
             self.reply(LISTED, None)
+        elif behavior.startswith("framed,"):
+            _, framing, first_reply, size = behavior.split(",")
+            if is_first_call:
+                self.reply_framed(framing, BODIES[first_reply], int(size))
+            else:
+                self.reply_framed(framing, LISTED, len(LISTED))
         elif behavior == "cut-once" and is_first_call:
             self.reply(LISTED[:20], len(LISTED))
         elif behavior == "cut-once-with-no-length":
@@ -66,6 +73,15 @@ class Registries(http.server.BaseHTTPRequestHandler):
             self.send_header("Content-Length", str(length))
         self.end_headers()
         self.wfile.write(body)
+
+    # Hangs up after `size` bytes of the body.
+    def reply_framed(self, framing, body, size):
+        if framing == "chunks":
+            head = b"HTTP/1.1 200 OK\r\nTransfer-Encoding: chunked\r\n\r\n%x\r\n" % len(body)
+            last_chunk = b"\r\n0\r\n\r\n" if size == len(body) else b""
+            self.wfile.write(head + body[:size] + last_chunk)
+        else:
+            self.reply(body[:size], len(body) if framing == "length" else None)
 
     def log_message(self, *_):
         pass
@@ -109,3 +125,16 @@ def finish(process):
 def expect_result(urls, exit_code, text, deadline="10m"):
     code, stdout, stderr = finish(start(urls, deadline))
     assert code == exit_code and text in stdout and stderr == "", (urls, code, stdout, stderr)
+
+
+# However a server marks the end of a reply, a whole one counts at once. One that's cut off never
+# counts, and is asked for again.
+def check_framings(at):
+    for framing in ["length", "chunks", "hang-up"]:
+        for reply, exit_code, text in [("listed", 0, "Ann Lee"), ("unlisted", 4, "UNREGISTERED")]:
+            whole = len(BODIES[reply])
+            for size in [whole, whole - 1, whole // 2, 0]:
+                urls = at(f"framed,{framing},{reply},{size}")
+                expected = (exit_code, text) if size == whole else (0, "Ann Lee")
+                expect_result(urls, *expected, deadline="5s")
+                assert list(call_counts.values()) == [1 if size == whole else 2], (urls, call_counts)

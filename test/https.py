@@ -9,7 +9,7 @@ import ssl
 import subprocess
 import time
 
-from harness import PORT, Registries, Server, expect_result, finish, serve, start
+from harness import PORT, Registries, Server, check_framings, expect_result, finish, serve, start
 
 
 def openssl(arguments):
@@ -85,6 +85,8 @@ expect_result(at("unfinished"), 5, "  r0: ", deadline="1s")
 # Many servers, Python's among them, hang up without TLS's close_notify.
 at_abrupt = serve_tls(sends_close_notify=False).at
 expect_result(at_abrupt("no-length"), 0, "  Owner: Ann Lee\n", deadline="5s")
+check_framings(at)
+check_framings(at_abrupt)
 
 # A server that can't show that it's the registry is never asked, believed or tried again.
 for impostor, reason in [

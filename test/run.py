@@ -3,7 +3,9 @@
 import signal
 import time
 
-from harness import PORT, Registries, Server, expect_result, finish, serve, stalled_calls, start
+from harness import (
+    PORT, Registries, Server, check_framings, expect_result, finish, serve, stalled_calls, start,
+)
 
 serve(Server(("127.0.0.1", PORT), Registries))
 
@@ -33,6 +35,7 @@ for behavior in ["stalls-once", "cut-once", "cut-once-with-no-length"]:
     expect_result(at(behavior), 0, "  Owner: Ann Lee\n")
 expect_result(at("unfinished"), 5, "  r0: ", deadline="1s")
 expect_result(at("huge"), 5, "  r0: ", deadline="1s")
+check_framings(at)
 
 # These aren't retried. The first two start with a whole "no record", which mustn't count.
 expect_result(at("endless"), 5, "  r0: its reply was cut short\n")
