@@ -30,6 +30,8 @@
   408, 429 and 5xx. Other statuses, an untrusted certificate, a reply of over 16 MiB and an
   unreadable reply aren't retried, unless that last one gave no length and so may have been cut off.
   Redirects aren't followed.
+- A reply needn't give its length. It counts if its JSON is whole when the server hangs up, even
+  without TLS's close_notify.
 - Retries wait 100 ms, doubling to 1 s, less a random part of up to half. A longer Retry-After is
   obeyed by retries and backup calls alike, whichever call it was given to. A registry is given up
   on as soon as its next wait would pass the deadline.

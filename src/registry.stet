@@ -138,7 +138,8 @@ fn Registry.call(self, chip: Chip, timeout: Duration) -> web.SendResult {
     // A cache's "no record" may be older than the registration.
     headers: [("accept", "application/json"), ("cache-control", "no-cache")],
     timeout,
-    truncate_body: true,  // This keeps the Retry-After of an error whose body breaks off.
+    truncate_body: true,          // This keeps the Retry-After of an error whose body breaks off.
+    allow_close_delimited: true,  // A reply is one JSON object, so a part of it can't be read.
   }
 
   web.Client { site: @site }.send("/chips/{chip.number}", request)
