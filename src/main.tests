@@ -2,6 +2,7 @@
 import json
 import sim
 import tasks
+import time
 import unix
 import server/scenarios {
   Behavior, CommandResult, FakeResponse, PeerRequest, PeerResponse, Peers, checkpoint, peer_address,
@@ -57,6 +58,15 @@ fn denial(asked: Str = number) -> FakeResponse {
 
 fn come_back_in(wait: Duration) -> FakeResponse {
   FakeResponse { status: 429, headers: [("retry-after", "{wait.seconds()}")] }
+}
+
+// The same, as a time on the registry's own clock, which now shows `date`.
+fn come_back_at(date: Moment, wait: Duration) -> FakeResponse {
+  headers: List<(Text, Text)> = [
+    ("date", time.format_http(date)),
+    ("retry-after", time.format_http(date + wait)),
+  ]
+  FakeResponse { status: 503, headers }
 }
 
 fn delayed(delay: Duration, reply: FakeResponse) -> FakeResponse {
@@ -244,6 +254,12 @@ test "a registry that asks for a wait gets it" {
     since = checkpoint()
     expect search_taking(8s) == inconclusive("  first: it replied with HTTP status 429\n")
     expect since.outgoing_calls("GET").count(call => call.peer == "first") == 3
+  })
+}
+
+test "a registry whose clock is ahead of ours is retried when it asks to be" {
+  with_first_replying([come_back_at(Clock.now() + 5m, 1s), listing("first")], () => {
+    expect search_taking(1s) == confirmed("first")
   })
 }
 
