@@ -263,6 +263,19 @@ test "a registry whose clock is ahead of ours is retried when it asks to be" {
   })
 }
 
+type SecondsAhead = Int where -86_400 <= it <= 86_400
+type WaitSeconds = Int where 1 <= it <= 12
+
+test "a wait is the same on any clock, in either form" (ahead: SecondsAhead, seconds: WaitSeconds) {
+  wait = 1s * seconds
+  busy = each(come_back_in(wait), come_back_at(Clock.now() + 1s * ahead, wait))
+  with_first_replying([busy, listing("first")], () => {
+    run = run_command("{number} --deadline 9500ms")
+    expect (run.exit_code, call_seconds())
+      == if seconds <= 9 { (0, [0, seconds]) } else { (5, [0]) }
+  })
+}
+
 test "a retry that runs out of time still says what went wrong before" {
   with_chip_listed_at([], () => {
     set_peer_behavior("first", Behavior { response: :status(503), delay: 6s })
