@@ -35,6 +35,7 @@
 - Retries wait 100 ms, doubling to 1 s, less a random part of up to half. A longer Retry-After is
   obeyed by retries and backup calls alike, whichever call it was given to. A registry is given up
   on as soon as its next wait would pass the deadline.
+- A Retry-After that's a date is measured from the reply's Date, or from our clock if it has none.
 - A call that's unanswered after 2 s stays open, and backup calls are made beside it, one at a time.
   The first gets 2 s, and each later one twice as long as the last. The first clear answer counts,
   and if two come together, a match beats "no record".

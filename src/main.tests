@@ -263,6 +263,15 @@ test "a registry whose clock is ahead of ours is retried when it asks to be" {
   })
 }
 
+test "a Retry-After date is read on our clock if the registry doesn't show its own" {
+  var headers: List<(Text, Text)> = [("retry-after", time.format_http(Clock.now() + 4s))]
+  if each(false, true) { headers.push(("date", "today")) }
+  with_first_replying([FakeResponse { status: 503, headers }, listing("first")], () => {
+    expect run_command(number) == confirmed("first")
+    expect call_seconds() == [0, 4]
+  })
+}
+
 type SecondsAhead = Int where -86_400 <= it <= 86_400
 type WaitSeconds = Int where 1 <= it <= 12
 

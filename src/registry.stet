@@ -1,6 +1,7 @@
 // Asks one registry about a chip.
 import backoff
 import tasks
+import time
 import web
 import ./chip { Chip }
 import ./pace { Pace }
@@ -97,7 +98,7 @@ fn Registry.call_as_backup(self, chip: Chip) -> Answer? {
   while not tasks.is_canceled() {
     match Pacing.next_backup_step(Clock.monotonic()) {
       :stop => break
-      :wait(time) => _ = tasks.sleep(time)
+      :wait(delay) => _ = tasks.sleep(delay)
       :call(timeout) => {
         sent = @call(chip, timeout)
         answer = reply.read(sent, chip)
@@ -124,9 +125,12 @@ fn may_be_brief(sent: web.SendResult) -> Bool {
 }
 
 fn note_requested_wait(sent: web.SendResult) {
-  if sent is :response(response) and response.retry_after(Clock.now()) is some(wait) {
-    Pacing.hold_until(Clock.monotonic() + wait)
-  }
+  :response(response) = sent else return
+
+  // A Retry-After date is on the registry's clock, which may not agree with ours.
+  now = Clock.now()
+  their_now = time.parse_http(response.header("date") else "", now) else now
+  if response.retry_after(their_now) is some(wait) { Pacing.hold_until(Clock.monotonic() + wait) }
 }
 
 fn Registry.call(self, chip: Chip, timeout: Duration) -> web.SendResult {
