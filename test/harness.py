@@ -52,6 +52,10 @@ class Registries(http.server.BaseHTTPRequestHandler):
             self.send_header("Retry-After", "3600")
             self.send_header("Content-Length", "10")
             self.end_headers()
+        elif behavior == "moved-and-cut":
+            self.send_response(301)
+            self.send_header("Content-Length", "10")
+            self.end_headers()
         elif behavior == "no-length":
             self.reply(LISTED, None)
         elif behavior.startswith("framed,"):

@@ -4,7 +4,8 @@ import signal
 import time
 
 from harness import (
-    PORT, Registries, Server, check_framings, expect_result, finish, serve, stalled_calls, start,
+    CHIP, PORT, Registries, Server, call_counts, check_framings, expect_result, finish, serve,
+    stalled_calls, start,
 )
 
 serve(Server(("127.0.0.1", PORT), Registries))
@@ -41,6 +42,8 @@ check_framings(at)
 expect_result(at("endless"), 5, "  r0: its reply was cut short\n")
 expect_result(at("endless-with-no-length"), 5, "  r0: its reply was cut short\n")
 expect_result(at("busy-and-cut"), 5, "  r0: it replied with HTTP status 429\n")
+expect_result(at("moved-and-cut", "listed"), 3, " 301", deadline="3s")
+assert call_counts[f"/moved-and-cut/0/chips/{CHIP}"] == 1, call_counts
 
 # A reply that's nearly as large as is allowed, and nested as deeply as it can be.
 expect_result(at("deeply-nested"), 0, "  Owner: Ann Lee\n")
