@@ -1,3 +1,4 @@
+import ./chip as chips
 import ./verdict { Record }
 
 const rex = Answer.found(Record { pet: "Rex" })
@@ -7,4 +8,24 @@ test "when a call and its backup both end, a match beats no record, which beats 
   expect combine(:no_record, rex) == rex
   expect combine(:missing("down"), Answer.no_record) == :no_record
   expect combine(:missing("down"), none) == :missing("down")
+}
+
+// Whether a registry that first replies with `sent` is called again.
+fn is_retried(sent: web.SendResult) -> Bool {
+  registry = Registry { name: "City", site: web.site("https://city.example") }
+  scanned = chips.parse("012345678") else panic("it has nine digits")
+  var http = web.FakeHttp { replies: [sent] }
+  with Http = edit http { expect registry.ask(scanned) is :missing(_) }
+  http.sent.size > 1
+}
+
+test "what goes wrong after a status doesn't change whether it's retried" {
+  status = u16(each(201..600))
+  damaged: web.SendResult = each(
+    :response(web.Response { status, truncated: true }),
+    :response(web.Response { status, maybe_truncated: true }),
+    :truncated(status, :ended_early),
+    :too_large(status, :headers),
+  )
+  expect is_retried(damaged) == is_retried(web.reply(status))
 }
