@@ -26,10 +26,11 @@
   capitals.
 - The list of registries is refused whole if it's empty, or has a blank name, a repeated name, or a
   bad or repeated URL. A host's case, the usual port or a last slash doesn't make a URL different.
-- Brief failures are a failed or dropped connection, a 200 reply that's cut off, and the statuses
-  408, 429 and 5xx. Other statuses, an untrusted certificate, a reply of over 16 MiB and an
-  unreadable reply aren't retried, unless that last one gave no length and so may have been cut off.
-  Redirects aren't followed.
+- Brief failures are a failed or dropped connection, a reply that isn't valid HTTP, a 200 reply
+  that's cut off, and the statuses 408, 429 and 5xx. Other statuses aren't retried, even if their
+  reply is cut off. Nor is an untrusted certificate, or a 200 reply that's over 16 MiB or
+  unreadable, unless that last one gave no length and so may have been cut off. Redirects aren't
+  followed.
 - A reply needn't give its length. It counts if its JSON is whole when the server hangs up, even
   without TLS's close_notify.
 - Retries wait 100 ms, doubling to 1 s, less a random part of up to half. A longer Retry-After is

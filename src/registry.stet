@@ -117,12 +117,16 @@ fn may_be_brief(sent: web.SendResult) -> Bool {
   match sent {
     // A reply with no stated length may be unreadable only because the connection dropped.
     :response(response) if response.status == 200 => response.maybe_truncated
-    :response(response) => response.status is 408 | 429 | 500..=599
+    :response(response) => is_brief_status(response.status)
+    :truncated(status, _) => status == 200 or is_brief_status(status)
+    :too_large(status, _) => is_brief_status(status)
     :not_sent(cause) => not cause.is_lasting()
-    :lost(_) | :truncated(_, _) | :timed_out => true
-    :too_large(_, _) | :invalid(_) | :canceled(_) => false
+    :lost(_) | :timed_out => true
+    :invalid(_) | :canceled(_) => false
   }
 }
+
+fn is_brief_status(status: u16) -> Bool { status is 408 | 429 | 500..=599 }
 
 fn note_requested_wait(sent: web.SendResult) {
   :response(response) = sent else return
