@@ -142,6 +142,10 @@ fn Registry.call(self, chip: Chip, timeout: Duration) -> web.SendResult {
   claim before web.Client.send(client, _, _) { client.site == @site }
   claim web.Client.send returned (result)
 
+  // There's no other reply, which might have listed the chip.
+  claim web.Client.send.calls.size == 1
+  claim never uses network except [web.Client.send]
+
   request = web.Request {
     // A cache's "no record" may be older than the registration.
     headers: [("accept", "application/json"), ("cache-control", "no-cache")],
