@@ -7,6 +7,25 @@
   meets another form can't search for it until it's added.
 - **Should an interrupt show a match that was already found?** It doesn't. "Stops everything" is
   taken to mean that an interrupted search gives no result at all.
+- **Is a cached "no record" a clear answer?** It counts today. Calls ask caches not to answer, but
+  one that does anyway is believed, even if its Age header says that it's a day old. So a pet that
+  was registered since could be called unregistered. Refusing such replies is safer, but a registry
+  behind such a cache would then often be missing.
+- **Should a reply that's nearly right count?** It doesn't. A match whose `contact` is a number, or
+  a "no record" with `"owner": ""`, is a missing answer, and its registry is named.
+- **Must every last moment of the deadline be used?** It isn't, in two cases. Retries stop up to 1 s
+  early, which is half of a 1 s deadline. And a backup call is hung up on when its time is up, so if
+  the first call is lost, a registry that takes over 4 s isn't heard within the default 10 s. A last
+  retry at the deadline, and backups that stay open, would put more load on a struggling registry.
+- **Should an error count before its body has come?** It doesn't, since Stet's HTTP client gives the
+  status only once the call ends. So an error whose body stalls is treated as a stalled call: it can
+  hold the result until the deadline, and a backup is made before its Retry-After is seen. Acting
+  sooner would take an HTTP client of our own.
+- **How alike may two entries in the list be?** Only the repeats under "Other rules" are refused.
+  `City` and `city` pass as two names. One registry passes as two if its URLs differ by http and
+  https, a dot after the host, a doubled slash or a %-escape.
+- **Should a match have an exit code of its own?** It shares 0 with `--help`, so a script that lets
+  `-h` through as the chip number has to check that the output begins with MATCH.
 
 ## Rules that must always hold
 1. A chip is called unregistered only when every registry has clearly said that it has no record of

@@ -43,7 +43,7 @@ address would give one for every chip.
 - **Exit codes.** The command returns 0, 3, 4 or 5 only if its one search had that verdict, wasn't
   interrupted, and had its report written. (`--help` also exits with 0.)
 - **Unregistered** needs a whole 200 reply from every registry that reads as "no record" for this
-  chip. If any reply that came in lists the chip, the result has a match.
+  chip. If any reply that came in lists the chip in the form above, the result has a match.
 - **A match** is the highest-ranked one found, with the details that its registry's reply gave. It's
   confirmed only if every registry above it replied that it has no record.
 - **Missing answers.** A provisional result names each registry above the match that gave no clear
@@ -55,7 +55,7 @@ address would give one for every chip.
 
 ### Where the proofs stop
 - They start from what the libraries make of the command line, the list's JSON and URLs, and each
-  reply's HTTP and JSON. That parsing is only tested.
+  reply's HTTP and JSON. That parsing is only tested, and so is telling whether a reply came whole.
 - They show that a call goes to its registry's address. The `/chips/NUMBER` after that is only
   tested, but a reply counts only if it repeats the number.
 - They say what a result means, and not that there will be one. That a good list is accepted, and
