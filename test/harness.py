@@ -141,4 +141,4 @@ def check_framings(at):
                 urls = at(f"framed,{framing},{reply},{size}")
                 expected = (exit_code, text) if size == whole else (0, "Ann Lee")
                 expect_result(urls, *expected, deadline="5s")
-                assert list(call_counts.values()) == [1 if size == whole else 2], (urls, call_counts)
+                assert list(call_counts.values()) == [1 if size == whole else 2], call_counts
