@@ -73,6 +73,11 @@ fn delayed(delay: Duration, reply: FakeResponse) -> FakeResponse {
   FakeResponse { ..reply, delay_ms: delay.ms() }
 }
 
+// The reply as a cache passes it on, with an Age header for each of `ages`.
+fn aged(ages: [Text], reply: FakeResponse) -> FakeResponse {
+  FakeResponse { ..reply, headers: ages.map(age => ("Age", age)) }
+}
+
 fn silence() -> FakeResponse { delayed(1h, FakeResponse { status: 0 }) }
 
 with Peers = Registries {}
@@ -407,6 +412,14 @@ test "a retry gets its 2 s, though an earlier backup call fails meanwhile" {
   with_first_replying([delayed(3s, unavailable), delayed(1500ms, unavailable)], () => {
     expect search_taking(6s, "--deadline 6s").exit_code == 5
     expect call_seconds() == [0, 2, 3, 5]
+  })
+}
+
+// ## Replies from a cache
+
+test "a day-old no record is asked for again, and a day-old match counts" {
+  with_first_replying([aged(["86400"], denial()), aged(["86400"], listing("first"))], () => {
+    expect run_command(number) == confirmed("first")
   })
 }
 
