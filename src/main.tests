@@ -423,6 +423,60 @@ test "a day-old no record is asked for again, and a day-old match counts" {
   })
 }
 
+const old_copy = "its reply was an old copy from a cache"
+
+test "an old no record neither clears the chip nor confirms a lower match" {
+  ages: List<Text> = each(["61"], ["-1"], ["soon"], ["99999999999999999999"], ["0", "61"])
+  (holders, expected): (List<Text>, CommandResult) = each(
+    ([], inconclusive("  first: {old_copy}\n")),
+    (["second"], provisional("second", "  first: {old_copy}\n")),
+  )
+  Peers.replies = List.filled(20, aged(ages, denial()))
+  with_chip_listed_at(holders, () => { expect run_command("{number} --deadline 2s") == expected })
+}
+
+test "a no record that's up to a minute old counts at once" {
+  age = each("0", "60")
+  (holders, expected): (List<Text>, CommandResult) =
+    each(([], unregistered()), (["second"], confirmed("second")))
+  Peers.replies = [aged([age], denial())]
+  with_chip_listed_at(holders, () => {
+    expect search_taking(0s, "--deadline 2s") == expected
+    expect Peers.call_times.size == 1
+  })
+}
+
+test "an old no record is a brief failure, whichever call gets it" {
+  cached = aged(["61"], denial())
+  (replies, seconds): (List<FakeResponse>, List<Int>) = each(
+    ([cached, listing("first")], [0, 0]),
+    ([unavailable, cached, listing("first")], [0, 0, 0]),
+    ([silence(), cached, listing("first")], [0, 2, 3]),
+  )
+  with_first_replying(replies, () => {
+    expect run_command(number) == confirmed("first")
+    expect call_seconds() == seconds
+  })
+}
+
+test "an old no record is given as a reason, whichever call gets it" {
+  cached = aged(["61"], denial())
+  on_backup = "on a backup call, {old_copy}"
+  (replies, reason): (List<FakeResponse>, Text) = each(
+    ([cached], "time ran out on a retry (before that, {old_copy})"),
+    ([unavailable, cached], "time ran out on a retry (before that, {old_copy})"),
+    ([cached, silence(), cached], "time ran out on a retry (before that, {old_copy})"),
+    ([silence(), cached], "time ran out ({on_backup})"),
+    (
+      [delayed(3s, forbidden), delayed(1500ms, cached)],
+      "it replied with HTTP status 403 ({on_backup})",
+    ),
+  )
+  with_first_replying(replies, () => {
+    expect run_command(number) == inconclusive("  first: {reason}\n")
+  })
+}
+
 // ## Interrupts
 
 test "an interrupt stops calls and retries at once, and gives no result" {
@@ -487,7 +541,7 @@ test "the result and its timing match a plain model" (scripts: [Script; 3]) {
   })
 }
 
-type Reply = listed | not_listed | unavailable | dropped | forbidden | busy_for_3s | silent
+type Reply = listed | not_listed | cached | unavailable | dropped | forbidden | busy_for_3s | silent
 
 // The part of a second keeps a reply from coming just as its own call times out.
 data Turn { reply: Reply, seconds: Delay }
@@ -496,6 +550,7 @@ fn Turn.delay(self) -> Duration { 1s * @seconds + 330ms }
 table response_for(reply: Reply) -> FakeResponse {
   :listed      => listing("first")
   :not_listed  => denial()
+  :cached      => aged(["61"], denial())
   :unavailable => unavailable
   :dropped     => FakeResponse { status: 0 }
   :forbidden   => forbidden

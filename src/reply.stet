@@ -34,13 +34,23 @@ pub spec fn lists(sent: web.SendResult, chip: Chip) -> Bool {
   body_about(sent, chip) is some(body) and body.status is :registered
 }
 
+// The value of each of the reply's Age headers.
+spec fn stated_ages(sent: web.SendResult) -> [[u8]] {
+  :response(response) = sent else return []
+  response.headers.raw().filter(field => field.0.equals_no_case_ascii("age")).map(field => field.1)
+}
+
+spec fn is_recent(sent: web.SendResult) -> Bool {
+  every age in stated_ages(sent) { age.parse_digits(10) is some(seconds) and 0 <= seconds <= 60 }
+}
+
 // Whether the reply clearly gives this answer, with these very details.
 pub spec fn gives(sent: web.SendResult, chip: Chip, answer: Answer) -> Bool {
   body = body_about(sent, chip) else return false
   record = Record { pet: body.pet, owner: body.owner, contact: body.contact }
   match answer {
     :found(given) => body.status is :registered and given == record
-    :no_record => body.status is :no_record and record == Record {}
+    :no_record => body.status is :no_record and record == Record {} and is_recent(sent)
     :missing(_) => false
   }
 }
@@ -49,6 +59,11 @@ pub fn read(sent: web.SendResult, chip: Chip) -> Answer {
   claim (result is :no_record) == gives(sent, chip, :no_record)
   claim (result is :found(_)) == lists(sent, chip)
   claim if result is :found(_) { gives(sent, chip, result) }
+
+  // The harm: a "no record" that says it's over a minute old never counts, however large the age.
+  claim if result is :no_record {
+    every age in stated_ages(sent) { value_of_digits(age, 10) <= 60 }
+  }
 
   :response(response) = sent else return :missing(sent.describe())
 

@@ -61,6 +61,33 @@ test "a reply that contradicts itself is no answer" {
     == :missing("its reply denied having a record, but gave details from one")
 }
 
+fn read_with_headers(lines: [u8], body: Str) -> Answer {
+  headers = web.Headers { head: concat([lines, "\r\n"]) }
+  read(:response(web.Response { status: 200, headers, body: copy body.bytes }), scanned())
+}
+
+const from_cache = Answer.missing("its reply was an old copy from a cache")
+
+test "no record is clear only if each Age is from 0 to 60" {
+  seconds = each(-2..=70)
+  age = "{each("Age", "age", "AGE")}: {seconds}"
+  lines = each(age, "Age: 0\r\n{age}", "{age}\r\nX-Age: 99\r\nAge: 060")
+  expect read_with_headers(lines, no_record)
+    == if 0 <= seconds <= 60 { :no_record } else { from_cache }
+}
+
+test "an Age that isn't one whole number spoils a no record, and never a match" {
+  age: [u8] = each("", "+1", "-0", "1.5", "1e1", "0x1", "5s", "0, 61", "0, 0", "٣", [u8('6'), 0xff])
+  lines = concat(["Age: ", age])
+  expect read_with_headers(lines, no_record) == from_cache
+  expect read_with_headers(lines, no_record.replace("no_record", "registered")) == :found(Record {})
+}
+
+test "an old no record is an old copy, even if it gives details" {
+  expect read_with_headers("Age: 61", `{"chip":"012345678","status":"no_record","pet":"Rex"}`)
+    == from_cache
+}
+
 test "silence is no answer" {
   sent: web.SendResult = each(:timed_out, :canceled(200), :lost(:no_response), :not_sent(:denied))
   expect read(sent, scanned()) is :missing(_)
