@@ -7,10 +7,6 @@
   meets another form can't search for it until it's added.
 - **Should an interrupt show a match that was already found?** It doesn't. "Stops everything" is
   taken to mean that an interrupted search gives no result at all.
-- **Is a cached "no record" a clear answer?** It counts today. Calls ask caches not to answer, but
-  one that does anyway is believed, even if its Age header says that it's a day old. So a pet that
-  was registered since could be called unregistered. Refusing such replies is safer, but a registry
-  behind such a cache would then often be missing.
 - **Should a reply that's nearly right count?** It doesn't. A match whose `contact` is a number, or
   a "no record" with `"owner": ""`, is a missing answer, and its registry is named.
 - **Must every last moment of the deadline be used?** It isn't, in two cases. Retries stop up to 1 s
@@ -39,6 +35,8 @@
 5. The search ends by the deadline, whatever the registries do. Until then, brief failures are
    retried.
 6. An interrupt stops every call, and is never mistaken for a result.
+7. A "no record" that says it's over a minute old never helps to call a chip unregistered, or to
+   confirm a lower-ranked match.
 
 ## Other rules
 - Spaces, dashes, dots and asterisks in a chip number are dropped, and its letters are sent as
@@ -46,10 +44,15 @@
 - The list of registries is refused whole if it's empty, or has a blank name, a repeated name, or a
   bad or repeated URL. A host's case, the usual port or a last slash doesn't make a URL different.
 - Brief failures are a failed or dropped connection, a reply that isn't valid HTTP, a 200 reply
-  that's cut off, and the statuses 408, 429 and 5xx. Other statuses aren't retried, even if their
-  reply is cut off. Nor is an untrusted certificate, or a 200 reply that's over 16 MiB or
-  unreadable, unless that last one gave no length and so may have been cut off. Redirects aren't
-  followed.
+  that's cut off, an old "no record", and the statuses 408, 429 and 5xx. Other statuses aren't
+  retried, even if their reply is cut off. Nor is an untrusted certificate, or a 200 reply that's
+  over 16 MiB or unreadable, unless that last one gave no length and so may have been cut off.
+  Redirects aren't followed.
+- An Age has to be digits alone, so `+5`, `5.0` and `0, 5` make a "no record" old. An old one is
+  retried even if it also gives details, but not if it's about another chip.
+- The reason for an old "no record" is `its reply was an old copy from a cache`. If a backup call
+  got one, that's added to the reason that the registry's other calls gave. A backup's other
+  failures aren't reported.
 - A reply needn't give its length. It counts if its JSON is whole when the server hangs up, even
   without TLS's close_notify.
 - Retries wait 100 ms, doubling to 1 s, less a random part of up to half. A longer Retry-After is

@@ -36,6 +36,10 @@ A registry answers `GET URL/chips/NUMBER` with status 200 and one of these:
 unknown fields are ignored. Anything else is a missing answer. That includes a 404, since a wrong
 address would give one for every chip.
 
+A "no record" counts only if each Age header that it has is a whole number of seconds from 0 to 60.
+Otherwise it's an old copy from a cache, and the registry is asked again. A match counts whatever
+its Age. A reply with no Age is taken as new, so a cache that hides its age can't be noticed.
+
 ## What's proved
 - **What's searched.** The search is for the chip number that was given, with no digit lost, added
   or changed. A number is accepted exactly when it has one of the three forms. Every entry read from
@@ -44,6 +48,8 @@ address would give one for every chip.
   interrupted, and had its report written. (`--help` also exits with 0.)
 - **Unregistered** needs a whole 200 reply from every registry that reads as "no record" for this
   chip. If any reply that came in lists the chip in the form above, the result has a match.
+- **An old "no record"**, with an Age that isn't from 0 to 60, never helps to call a chip
+  unregistered or to confirm a match.
 - **A match** is the highest-ranked one found, with the details that its registry's reply gave. It's
   confirmed only if every registry above it replied that it has no record.
 - **Missing answers.** A provisional result names each registry above the match that gave no clear

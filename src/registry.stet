@@ -50,7 +50,7 @@ pub fn Registry.ask(self, chip: Chip) -> Answer {
       },
       () => {
         heard = @call_as_backup(chip)
-        if heard is not none { tasks.cancel_siblings() }
+        if heard is some(:found(_) | :no_record) { tasks.cancel_siblings() }
         heard
       },
     )
@@ -61,9 +61,18 @@ pub fn Registry.ask(self, chip: Chip) -> Answer {
 
 // Both calls can be answered at the same moment. If they disagree, the pet has an owner.
 table combine(answer: Answer, backup: Answer?) -> Answer {
-  :found(_) | _           => answer
-  _         | some(other) => other
-  _         | none        => answer
+  :found(_)        | _                             => answer
+  :missing(reason) | some(:missing(backup_reason)) => :missing(both_reasons(reason, backup_reason))
+  _                | none or some(:missing(_))     => answer
+  _                | some(other)                   => other
+}
+
+fn both_reasons(reason: Str, backup_reason: Str) -> Text {
+  if reason.contains(backup_reason) {
+    reason
+  } else {
+    "{reason} (on a backup call, {backup_reason})"
+  }
 }
 
 fn Registry.call_with_retries(self, chip: Chip) -> Answer {
@@ -78,7 +87,7 @@ fn Registry.call_with_retries(self, chip: Chip) -> Answer {
     :missing(reason) = answer else return answer
     if tasks.is_canceled() { return :missing(if_time_runs_out) }
     note_requested_wait(sent)
-    if not may_be_brief(sent) or not wait_to_retry(edit retries) { return answer }
+    if not may_be_brief(sent, answer) or not wait_to_retry(edit retries) { return answer }
     if_time_runs_out = "time ran out on a retry (before that, {reason})"
   }
 }
@@ -93,8 +102,10 @@ fn wait_to_retry(edit retries: backoff.Backoff) -> Bool {
   false
 }
 
-// Returns a clear answer, or none once it's canceled or the registry has been given up on.
+// Goes on until there's a clear answer, it's canceled or the registry has been given up on. The
+// only failure that it reports is an old copy.
 fn Registry.call_as_backup(self, chip: Chip) -> Answer? {
+  var failure: Answer? = none
   while not tasks.is_canceled() {
     match Pacing.next_backup_step(Clock.monotonic()) {
       :stop => break
@@ -103,17 +114,20 @@ fn Registry.call_as_backup(self, chip: Chip) -> Answer? {
         sent = @call(chip, timeout)
         answer = reply.read(sent, chip)
         if answer is not :missing(_) { return answer }
+        if answer == reply.old_copy { failure = answer }
         note_requested_wait(sent)
-        Pacing.end_backup(Clock.monotonic(), may_be_brief(sent))
+        Pacing.end_backup(Clock.monotonic(), may_be_brief(sent, answer))
       }
     }
   }
 
-  none
+  failure
 }
 
 // Whether a call that gave no answer could give one if it were made again.
-fn may_be_brief(sent: web.SendResult) -> Bool {
+fn may_be_brief(sent: web.SendResult, answer: Answer) -> Bool {
+  if answer == reply.old_copy { return true }
+
   match sent {
     // A reply with no stated length may be unreadable only because the connection dropped.
     :response(response) if response.status == 200 => response.maybe_truncated

@@ -4,6 +4,11 @@ import web
 import ./chip { Chip }
 import ./verdict { Answer, Record }
 
+const max_age_seconds = 60
+
+// The pet may have been registered since this "no record" was given, so it's worth asking again.
+pub const old_copy = Answer.missing("its reply was an old copy from a cache")
+
 type Status = registered | no_record
 
 data Body is Json {
@@ -79,7 +84,18 @@ pub fn read(sent: web.SendResult, chip: Chip) -> Answer {
   record = Record { pet: body.pet, owner: body.owner, contact: body.contact }
   match body.status {
     :registered => :found(record)
+    :no_record if may_be_old(response.headers) => old_copy
     :no_record if record == Record {} => :no_record
     :no_record => :missing("its reply denied having a record, but gave details from one")
   }
+}
+
+// `Headers.all` would leave out an Age that isn't UTF-8, and the reply would then pass as new.
+fn may_be_old(headers: web.Headers) -> Bool {
+  headers.raw()
+    .any(((name, value)) => name.equals_no_case_ascii("age") and not is_recent_age(value))
+}
+
+fn is_recent_age(age: [u8]) -> Bool {
+  age.parse_digits(10) is some(seconds) and seconds <= max_age_seconds
 }
