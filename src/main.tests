@@ -477,6 +477,22 @@ test "an old no record is given as a reason, whichever call gets it" {
   })
 }
 
+// ## Replies that are nearly right
+
+// A reply about the chip, with these further members in its JSON.
+fn saying(status: Str, members: Str) -> FakeResponse {
+  FakeResponse { body: `{"chip": "` + number + `", "status": "` + status + `", ` + members + "}" }
+}
+
+test "a match counts though its phone number isn't text" {
+  with_first_replying([saying("registered", `"owner": "Ann", "contact": 5550100`)], () => {
+    expect run_command(number) == CommandResult {
+      stdout: "MATCH: chip {number} is registered with first.\n"
+        + "  Pet: not given\n  Owner: Ann\n  Contact: 5550100\n",
+    }
+  })
+}
+
 // ## Interrupts
 
 test "an interrupt stops calls and retries at once, and gives no result" {
