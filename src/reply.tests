@@ -1,3 +1,4 @@
+import arrays
 import ./chip as chips
 
 fn scanned() -> Chip { chips.parse("012345678") else panic("it has nine digits") }
@@ -15,6 +16,92 @@ test "a record is read, with whichever details it has" {
   ) == :found(Record { pet: "Rex", owner: "Ann", contact: "555-0100" })
   expect read_reply(200, `{"chip":"012345678","status":"registered","owner":null,"since":2019}`)
     == :found(Record {})
+}
+
+fn read_members(members: [u8]) -> Answer {
+  read(:response(web.Response { status: 200, body: concat(["\{", members, "}"]) }), scanned())
+}
+
+const listed = `"chip":"012345678","status":"registered"`
+const denied = `"chip":"012345678","status":"no_record"`
+const contradiction = Answer.missing("its reply denied having a record, but gave details from one")
+
+// How the README says that a detail is shown.
+table shown(value: json.Tree) -> Text? {
+  :null       => none
+  :text(text) => text
+  else        => value.json()
+}
+
+test "a match counts, whatever JSON its details are" (details: [json.Sample; 3]) {
+  [pet, owner, contact] = arrays.map(details, detail => detail.tree())
+  body = json.object()
+    .put("pet", pet)
+    .put("chip", "012345678")
+    .put("owner", owner)
+    .put("status", "registered")
+    .put("contact", contact)
+    .finish()
+  expected = Record { pet: shown(pet), owner: shown(owner), contact: shown(contact) }
+  expect read_reply(200, body) == :found(expected)
+  expect read_reply(200, json.pretty(body)) == :found(expected)
+
+  denial = body.replace(`"status":"registered"`, `"status":"no_record"`)
+  expect read_reply(200, denial) == if expected == Record {} { :no_record } else { contradiction }
+}
+
+// These are forms that a generated value never has, and that a strict JSON reader refuses or
+// alters.
+test "a detail in an awkward form is still shown, and still spoils a no record" {
+  deep = "[".repeat(20_000) + "]".repeat(20_000)
+  (written, text): (Text, Text) = each(
+    ("0", "0"),
+    ("false", "false"),
+    ("[ ]", "[]"),
+    ("-123456789012345678901234567890", "-123456789012345678901234567890"),
+    ("[9007199254740993,\n 1e999, 1.50]", "[9007199254740993,1e999,1.50]"),
+    (`{"tel": 1, "tel": " 2 "}`, `{"tel":1,"tel":" 2 "}`),
+    (`"Rex \ud83d"`, "Rex \u{fffd}"),
+    (`["\ud83d"]`, `["\ud83d"]`),
+    (deep, deep),
+  )
+  (name, record) = each(
+    ("pet", Record { pet: text }),
+    ("owner", Record { owner: text }),
+    ("contact", Record { contact: text }),
+  )
+  expect read_members("{listed},\"{name}\":{written}") == :found(record)
+  expect read_members("{denied},\"{name}\":{written}") == contradiction
+}
+
+test "a match counts though a detail isn't UTF-8, but a garbled no record doesn't" {
+  zoe = concat([`"Zo`, [u8(0xeb)], `"`])
+  expect read_members(concat([listed, `,"owner":`, zoe])) == :found(Record { owner: "Zo\u{fffd}" })
+  expect read_members(concat([denied, each(`,"owner":`, `,"note":`), zoe]))
+    == :missing("its reply couldn't be understood")
+}
+
+test "a detail that's named twice loses neither value" {
+  (members, contact) = each(
+    (`"contact":"555-0100","contact":5550199`, "555-0100; 5550199"),
+    (`"contact":"555-0100","contact":null`, "555-0100"),
+    (`"contact":null,"\u0063ontact":"555-0100"`, "555-0100"),
+  )
+  expect read_members("{listed},{members}") == :found(Record { contact })
+  expect read_members("{denied},{members}") == contradiction
+}
+
+test "a reply that names the chip or the status twice is no answer, even if they agree" {
+  again = each(
+    `"chip":"012345678"`,
+    `"\u0063hip":"012345679"`,
+    `"status":"registered"`,
+    `"status":"no_record"`,
+    `"status":null`,
+  )
+  once = each(listed, denied)
+  expect read_members(each("{once},{again}", "{again},{once}"))
+    == :missing("its reply couldn't be understood")
 }
 
 test "no record has to be said with a 200" {
