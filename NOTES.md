@@ -1,14 +1,17 @@
 # Notes
 
 ## Open questions about the spec
+- **Does rule 8 cover a detail that stops the reply from being JSON?** It's taken not to. A reply
+  with `"contact": 0555`, `NaN`, or a bare quote or line break in a text is a missing answer, since
+  there's no sure way to tell where that detail ends, or that the reply is whole.
 - **What counts as a chip number?** The spec doesn't say. Every registry would truthfully have no
   record of a number with a digit missing, and the pet would be called unregistered. So only the
   three usual forms are accepted: 15 digits, 9 digits, or 10 hexadecimal characters. A shelter that
   meets another form can't search for it until it's added.
 - **Should an interrupt show a match that was already found?** It doesn't. "Stops everything" is
   taken to mean that an interrupted search gives no result at all.
-- **Should a reply that's nearly right count?** It doesn't. A match whose `contact` is a number, or
-  a "no record" with `"owner": ""`, is a missing answer, and its registry is named.
+- **Should a reply that's nearly right count?** Not always. A "no record" with `"owner": ""` is a
+  missing answer, and its registry is named.
 - **Must every last moment of the deadline be used?** It isn't, in two cases. Retries stop up to 1 s
   early, which is half of a 1 s deadline. And a backup call is hung up on when its time is up, so if
   the first call is lost, a registry that takes over 4 s isn't heard within the default 10 s. A last
@@ -37,6 +40,8 @@
 6. An interrupt stops every call, and is never mistaken for a result.
 7. A "no record" that says it's over a minute old never helps to call a chip unregistered, or to
    confirm a lower-ranked match.
+8. A whole reply that says this chip is registered is never lost because of the form of its pet,
+   owner or contact.
 
 ## Other rules
 - Spaces, dashes, dots and asterisks in a chip number are dropped, and its letters are sent as
@@ -65,6 +70,8 @@
 - If a call fails while its backup is open, the backup stays open, and a retry doesn't wait for it.
   Even a registry that's given up on isn't missing until that backup has ended.
 - A "no record" reply that also gives a pet, an owner or a contact is a missing answer.
+- If a reply names a detail twice, each value that's given is shown, with `; ` between them.
+- Bytes that aren't UTF-8 are read as U+FFFD in a match. They make a "no record" a missing answer.
 - A provisional match waits for every registry above it, even after one of them has failed, and
   names only those above it.
 - SIGTERM and SIGHUP act as Ctrl-C does. The program then ends by the signal that it received.

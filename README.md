@@ -32,9 +32,12 @@ A registry answers `GET URL/chips/NUMBER` with status 200 and one of these:
     {"chip": "985112345678901", "status": "no_record"}
     {"chip": "985112345678901", "status": "registered", "pet": "Rex", "owner": "Ann Lee", "contact": "555-0100"}
 
-`chip` repeats the number that was asked for. `pet`, `owner` and `contact` are optional texts, and
+`chip` repeats the number that was asked for, as text. It and `status` each appear just once, and
 unknown fields are ignored. Anything else is a missing answer. That includes a 404, since a wrong
 address would give one for every chip.
+
+The details, `pet`, `owner` and `contact`, are optional. One that isn't text is shown as JSON on one
+line, with its digits unchanged.
 
 A "no record" counts only if each Age header that it has is a whole number of seconds from 0 to 60.
 Otherwise it's an old copy from a cache, and the registry is asked again. A match counts whatever

@@ -11,17 +11,45 @@ pub const old_copy = Answer.missing("its reply was an old copy from a cache")
 
 type Status = registered | no_record
 
-data Body is Json {
-  chip: Text,
-  status: Status,
-  pet: Text? = none,
-  owner: Text? = none,
-  contact: Text? = none,
+data Heading is Json { chip: Text, status: Status }
+data Body { chip: Text, status: Status, record: Record }
+
+// A detail may be any JSON at all, and may be named twice.
+const any_details = json.Options { allow_duplicates: true, max_depth: 1, keep_deeper_raw: true }
+
+fn parse_body(bytes: [u8]) -> Body? {
+  text = bytes.utf8_lossy()
+
+  // Strict, so that a body with two statuses isn't taken for either of them.
+  heading = json.decode_strict<Heading>(text, ignores_unknown_names: true) catch _ { return none }
+
+  // An owner's name in another encoding mustn't lose a match, but a garbled denial never counts.
+  if heading.status is :no_record and bytes.utf8() is none { return none }
+
+  record = parse_record(text) catch _ { return none }
+  Body { chip: heading.chip, status: heading.status, record }
 }
 
-// Strict, so that a body with two statuses isn't taken for either of them.
-fn parse_body(bytes: [u8]) -> Body? {
-  json.decode_strict<Body>(bytes, ignores_unknown_names: true) catch _ { none }
+fn parse_record(text: Str) -> Record {
+  doc = json.parse_with(text, any_details)
+  Record { pet: detail(doc, "pet"), owner: detail(doc, "owner"), contact: detail(doc, "contact") }
+}
+
+// Everything that's given under this name, as it's to be shown.
+fn detail(doc: json.Doc, name: Str) -> Text? {
+  given = doc.root()
+    .entries()
+    .filter(member => member.name == name)
+    .filter_map(member => detail_text(member.value))
+  if given.is_empty() { none } else { given.join("; ") }
+}
+
+fn detail_text(value: json.Node) -> Text? {
+  match value.value() {
+    :null => none
+    :text(text) => text
+    else => value.json()
+  }
 }
 
 // The body of a whole 200 reply about this very chip.
@@ -52,10 +80,9 @@ spec fn is_recent(sent: web.SendResult) -> Bool {
 // Whether the reply clearly gives this answer, with these very details.
 pub spec fn gives(sent: web.SendResult, chip: Chip, answer: Answer) -> Bool {
   body = body_about(sent, chip) else return false
-  record = Record { pet: body.pet, owner: body.owner, contact: body.contact }
   match answer {
-    :found(given) => body.status is :registered and given == record
-    :no_record => body.status is :no_record and record == Record {} and is_recent(sent)
+    :found(given) => body.status is :registered and given == body.record
+    :no_record => body.status is :no_record and body.record == Record {} and is_recent(sent)
     :missing(_) => false
   }
 }
@@ -81,11 +108,10 @@ pub fn read(sent: web.SendResult, chip: Chip) -> Answer {
   body = parse_body(response.body) else return :missing("its reply couldn't be understood")
   if body.chip != chip.number { return :missing("its reply was about another chip") }
 
-  record = Record { pet: body.pet, owner: body.owner, contact: body.contact }
   match body.status {
-    :registered => :found(record)
+    :registered => :found(body.record)
     :no_record if may_be_old(response.headers) => old_copy
-    :no_record if record == Record {} => :no_record
+    :no_record if body.record == Record {} => :no_record
     :no_record => :missing("its reply denied having a record, but gave details from one")
   }
 }

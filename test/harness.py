@@ -47,6 +47,9 @@ class Registries(http.server.BaseHTTPRequestHandler):
         elif behavior == "deeply-nested":
             body = LISTED[:-1] + b', "extra": ' + b"[" * 8_000_000 + b"]" * 8_000_000 + b"}"
             self.reply(body, len(body))
+        elif behavior == "deeply-nested-pet":
+            body = LISTED[:-1] + b', "pet": ' + b"[" * 8_000_000 + b"]" * 8_000_000 + b"}"
+            self.reply(body, len(body))
         elif behavior == "busy-and-cut":
             self.send_response(429)
             self.send_header("Retry-After", "3600")

@@ -47,6 +47,7 @@ assert call_counts[f"/moved-and-cut/0/chips/{CHIP}"] == 1, call_counts
 
 # A reply that's nearly as large as is allowed, and nested as deeply as it can be.
 expect_result(at("deeply-nested"), 0, "  Owner: Ann Lee\n")
+expect_result(at("deeply-nested-pet"), 0, "]]]\n  Owner: Ann Lee\n")
 
 # Far more registries than any shelter has.
 expect_result(at("unlisted") * 500, 4, "UNREGISTERED")
