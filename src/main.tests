@@ -493,6 +493,18 @@ test "a match counts though its phone number isn't text" {
   })
 }
 
+test "a match counts though it has the chip in small letters" {
+  with_first_replying(
+    [FakeResponse { body: `{"chip": "0a1b2c3d4e", "status": "registered"}` }],
+    () => {
+      expect run_command("0A1B2C3D4E") == CommandResult {
+        stdout: "MATCH: chip 0A1B2C3D4E is registered with first.\n"
+          + "  Pet: not given\n  Owner: not given\n  Contact: not given\n",
+      }
+    },
+  )
+}
+
 // ## Interrupts
 
 test "an interrupt stops calls and retries at once, and gives no result" {
