@@ -52,11 +52,20 @@ fn detail_text(value: json.Node) -> Text? {
   }
 }
 
+// Only the case of a to f may differ.
+spec fn is_same_number(given: [u8], asked: [u8]) -> Bool {
+  given.size == asked.size and every at, byte in asked {
+    given[at] == byte or (byte is 'A'..='F' and given[at] == byte - 'A' + 'a')
+  }
+}
+
 // The body of a whole 200 reply about this very chip.
 spec fn body_about(sent: web.SendResult, chip: Chip) -> Body? {
   :response(response) = sent else return none
   body = try parse_body(response.body)
-  if response.status == 200 and not response.truncated and body.chip == chip.number {
+  if response.status == 200
+      and not response.truncated
+      and is_same_number(body.chip.bytes, chip.number.bytes) {
     body
   } else {
     none

@@ -142,6 +142,27 @@ test "a reply about another chip is no answer" {
     == :missing("its reply was about another chip")
 }
 
+test "a reply's chip may differ in the case of a to f, and in nothing else" {
+  hex_chip = chips.parse("ABCDEF0189") else panic("it has ten hexadecimal characters")
+  (status, answer) = each(("registered", Answer.found(Record {})), ("no_record", Answer.no_record))
+  at = each(0..10)
+  for code in 0..256 {
+    given = "{"aBcDeF0189"[..at]}{Char(u8(code))}{"AbCdEf0189"[at + 1..]}"
+    body = json.object().put("chip", given).put("status", status).finish()
+    is_same = code == "ABCDEF0189"[at] or code == "abcdef0189"[at]
+    expect read(:response(web.Response { status: 200, body: body.into_bytes() }), hex_chip)
+      == if is_same { answer } else { :missing("its reply was about another chip") }
+  }
+}
+
+test "a reply's chip has to be text, and isn't tidied as a scanned one is" {
+  status = `"status":"` + each("no_record", "registered") + `"`
+  expect read_members(`"chip":` + each("12345678", "null", `["012345678"]`) + ",{status}")
+    == :missing("its reply couldn't be understood")
+  expect read_members(`"chip":` + each(`"012-345-678"`, `"012345678 "`, `"12345678"`) + ",{status}")
+    == :missing("its reply was about another chip")
+}
+
 test "a reply that contradicts itself is no answer" {
   detail = each("pet", "owner", "contact")
   expect read_reply(200, `{"chip":"012345678","status":"no_record","` + detail + `":"x"}`)
