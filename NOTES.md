@@ -44,8 +44,8 @@
    owner or contact.
 
 ## Other rules
-- Spaces, dashes, dots and asterisks in a chip number are dropped, and its letters are sent as
-  capitals.
+- Spaces, dashes, dots and asterisks in a chip number are dropped, and its letters are sent and
+  shown as capitals.
 - The list of registries is refused whole if it's empty, or has a blank name, a repeated name, or a
   bad or repeated URL. A host's case, the usual port or a last slash doesn't make a URL different.
 - Brief failures are a failed or dropped connection, a reply that isn't valid HTTP, a 200 reply

@@ -32,9 +32,9 @@ A registry answers `GET URL/chips/NUMBER` with status 200 and one of these:
     {"chip": "985112345678901", "status": "no_record"}
     {"chip": "985112345678901", "status": "registered", "pet": "Rex", "owner": "Ann Lee", "contact": "555-0100"}
 
-`chip` repeats the number that was asked for, as text. It and `status` each appear just once, and
-unknown fields are ignored. Anything else is a missing answer. That includes a 404, since a wrong
-address would give one for every chip.
+`chip` repeats the number that was asked for, as text, with a to f in either case. It and `status`
+each appear just once, and unknown fields are ignored. Anything else is a missing answer. That
+includes a 404, since a wrong address would give one for every chip.
 
 The details, `pet`, `owner` and `contact`, are optional. One that isn't text is shown as JSON on one
 line, with its digits unchanged.

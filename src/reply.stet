@@ -115,7 +115,7 @@ pub fn read(sent: web.SendResult, chip: Chip) -> Answer {
 
   if response.truncated { return :missing("its reply was cut short") }
   body = parse_body(response.body) else return :missing("its reply couldn't be understood")
-  if body.chip != chip.number { return :missing("its reply was about another chip") }
+  if body.chip.upper_ascii() != chip.number { return :missing("its reply was about another chip") }
 
   match body.status {
     :registered => :found(body.record)
