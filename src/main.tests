@@ -505,6 +505,29 @@ test "a match counts though it has the chip in small letters" {
   )
 }
 
+test "a no record with blank details is clear, but one with a 0 isn't" {
+  (contact, expected) = each(
+    ("null", unregistered()),
+    ("0", inconclusive("  first: its reply denied having a record, but gave details from one\n")),
+  )
+  with_first_replying(
+    [saying("no_record", `"pet": "", "owner": "  ", "contact": ` + contact)],
+    () => { expect run_command(number) == expected },
+  )
+}
+
+test "a match's blank detail is shown as not given" {
+  body = `{"chip": "0a1b2c3d4e", "status": "registered", "pet": `
+    + each(`" "`, `""`)
+    + `, "owner": ["Ann"], "contact": 5550100}`
+  with_first_replying([FakeResponse { body }], () => {
+    expect run_command("0A1B2C3D4E") == CommandResult {
+      stdout: "MATCH: chip 0A1B2C3D4E is registered with first.\n"
+        + "  Pet: not given\n  Owner: [\"Ann\"]\n  Contact: 5550100\n",
+    }
+  })
+}
+
 // ## Interrupts
 
 test "an interrupt stops calls and retries at once, and gives no result" {
