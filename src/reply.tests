@@ -26,10 +26,14 @@ const listed = `"chip":"012345678","status":"registered"`
 const denied = `"chip":"012345678","status":"no_record"`
 const contradiction = Answer.missing("its reply denied having a record, but gave details from one")
 
+// Unicode's space characters.
+const spaces = " \u{a0}\u{1680}\u{2000}\u{2001}\u{2002}\u{2003}\u{2004}\u{2005}\u{2006}\u{2007}"
+  + "\u{2008}\u{2009}\u{200a}\u{202f}\u{205f}\u{3000}"
+
 // How the README says that a detail is shown.
 table shown(value: json.Tree) -> Text? {
   :null       => none
-  :text(text) => text
+  :text(text) => if text.chars.all(char => spaces.char_list().has(char)) { none } else { text }
   else        => value.json()
 }
 
@@ -72,6 +76,22 @@ test "a detail in an awkward form is still shown, and still spoils a no record" 
   )
   expect read_members("{listed},\"{name}\":{written}") == :found(record)
   expect read_members("{denied},\"{name}\":{written}") == contradiction
+}
+
+test "a text is given unless it's only spaces, and is then kept as it is" {
+  (text, owner): (Text, Text?) = each(
+    ("", none),
+    ("   ", none),
+    (spaces, none),
+    (" Ann ", " Ann "),
+    ("\t", "\t"),
+    (" \n", " \n"),
+    ("null", "null"),
+  )
+  members = `"owner":` + json.quote(text) + each("", `,"owner":""`)
+  expect read_members("{listed},{members}") == :found(Record { owner })
+  expect read_members("{denied},{members}")
+    == if owner is none { :no_record } else { contradiction }
 }
 
 test "a match counts though a detail isn't UTF-8, but a garbled no record doesn't" {

@@ -1,7 +1,10 @@
 // Decides what the registries' answers add up to. Every list here is in rank order, best first.
 
 // What a registry holds about a pet. It may withhold any of it.
-pub data Record { pet: Text? = none, owner: Text? = none, contact: Text? = none }
+pub data Record { pet: Detail? = none, owner: Detail? = none, contact: Detail? = none }
+
+// A detail that's given has more than spaces. A tab or a line break is more, and is shown as U+FFFD.
+pub type Detail = Text where it.chars.any(char => not char.is_space() or char.is_unsafe_to_print())
 
 // How asking one registry ended. Anything but a clear reply is `missing`.
 pub type Answer = found(Record) | no_record | missing(reason: Text)
