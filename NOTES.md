@@ -10,8 +10,6 @@
   meets another form can't search for it until it's added.
 - **Should an interrupt show a match that was already found?** It doesn't. "Stops everything" is
   taken to mean that an interrupted search gives no result at all.
-- **Should a reply that's nearly right count?** Not always. A "no record" with `"owner": ""` is a
-  missing answer, and its registry is named.
 - **Must every last moment of the deadline be used?** It isn't, in two cases. Retries stop up to 1 s
   early, which is half of a 1 s deadline. And a backup call is hung up on when its time is up, so if
   the first call is lost, a registry that takes over 4 s isn't heard within the default 10 s. A last
@@ -69,7 +67,8 @@
   and if two come together, a match beats "no record".
 - If a call fails while its backup is open, the backup stays open, and a retry doesn't wait for it.
   Even a registry that's given up on isn't missing until that backup has ended.
-- A "no record" reply that also gives a pet, an owner or a contact is a missing answer.
+- In a detail, any of Unicode's spaces is a space, such as a no-break one. A tab or a line break
+  isn't, so a detail that has one is given.
 - If a reply names a detail twice, each value that's given is shown, with `; ` between them.
 - Bytes that aren't UTF-8 are read as U+FFFD in a match. They make a "no record" a missing answer.
 - A provisional match waits for every registry above it, even after one of them has failed, and

@@ -36,8 +36,10 @@ A registry answers `GET URL/chips/NUMBER` with status 200 and one of these:
 each appear just once, and unknown fields are ignored. Anything else is a missing answer. That
 includes a 404, since a wrong address would give one for every chip.
 
-The details, `pet`, `owner` and `contact`, are optional. One that isn't text is shown as JSON on one
-line, with its digits unchanged.
+The details, `pet`, `owner` and `contact`, are optional. One that's absent, null, empty or only
+spaces is "not given". One that isn't text is shown as JSON on one line, with its digits unchanged.
+A "no record" counts only if none of its details is given, so even 0, false or [] makes it a missing
+answer.
 
 A "no record" counts only if each Age header that it has is a whole number of seconds from 0 to 60.
 Otherwise it's an old copy from a cache, and the registry is asked again. A match counts whatever

@@ -2,7 +2,7 @@
 import json { Json }
 import web
 import ./chip { Chip }
-import ./verdict { Answer, Record }
+import ./verdict { Answer, Detail, Record }
 
 const max_age_seconds = 60
 
@@ -36,19 +36,19 @@ fn parse_record(text: Str) -> Record {
 }
 
 // Everything that's given under this name, as it's to be shown.
-fn detail(doc: json.Doc, name: Str) -> Text? {
+fn detail(doc: json.Doc, name: Str) -> Detail? {
   given = doc.root()
     .entries()
     .filter(member => member.name == name)
-    .filter_map(member => detail_text(member.value))
-  if given.is_empty() { none } else { given.join("; ") }
+    .filter_map(member => parse_detail(member.value))
+  Detail.of(given.join("; "))
 }
 
-fn detail_text(value: json.Node) -> Text? {
+fn parse_detail(value: json.Node) -> Detail? {
   match value.value() {
     :null => none
-    :text(text) => text
-    else => value.json()
+    :text(text) => Detail.of(text)
+    else => Detail.of(value.json())
   }
 }
 

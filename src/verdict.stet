@@ -3,7 +3,8 @@
 // What a registry holds about a pet. It may withhold any of it.
 pub data Record { pet: Detail? = none, owner: Detail? = none, contact: Detail? = none }
 
-// A detail that's given has more than spaces. A tab or a line break is more, and is shown as U+FFFD.
+// A detail that's given has more than spaces. A tab or a line break is more, and is shown as
+// U+FFFD.
 pub type Detail = Text where it.chars.any(char => not char.is_space() or char.is_unsafe_to_print())
 
 // How asking one registry ended. Anything but a clear reply is `missing`.
