@@ -4,25 +4,6 @@
 - **Does rule 8 cover a detail that stops the reply from being JSON?** It's taken not to. A reply
   with `"contact": 0555`, `NaN`, or a bare quote or line break in a text is a missing answer, since
   there's no sure way to tell where that detail ends, or that the reply is whole.
-- **What counts as a chip number?** The spec doesn't say. Every registry would truthfully have no
-  record of a number with a digit missing, and the pet would be called unregistered. So only the
-  three usual forms are accepted: 15 digits, 9 digits, or 10 hexadecimal characters. A shelter that
-  meets another form can't search for it until it's added.
-- **Should an interrupt show a match that was already found?** It doesn't. "Stops everything" is
-  taken to mean that an interrupted search gives no result at all.
-- **Must every last moment of the deadline be used?** It isn't, in two cases. Retries stop up to 1 s
-  early, which is half of a 1 s deadline. And a backup call is hung up on when its time is up, so if
-  the first call is lost, a registry that takes over 4 s isn't heard within the default 10 s. A last
-  retry at the deadline, and backups that stay open, would put more load on a struggling registry.
-- **Should an error count before its body has come?** It doesn't, since Stet's HTTP client gives the
-  status only once the call ends. So an error whose body stalls is treated as a stalled call: it can
-  hold the result until the deadline, and a backup is made before its Retry-After is seen. Acting
-  sooner would take an HTTP client of our own.
-- **How alike may two entries in the list be?** Only the repeats under "Other rules" are refused.
-  `City` and `city` pass as two names. One registry passes as two if its URLs differ by http and
-  https, a dot after the host, a doubled slash or a %-escape.
-- **Should a match have an exit code of its own?** It shares 0 with `--help`, so a script that lets
-  `-h` through as the chip number has to check that the output begins with MATCH.
 
 ## Rules that must always hold
 1. A chip is called unregistered only when every registry has clearly said that it has no record of
@@ -42,10 +23,14 @@
    owner or contact.
 
 ## Other rules
+- A chip number has 15 digits, 9 digits or 10 hexadecimal characters. No other form is accepted,
+  since every registry would truthfully have no record of a number with a digit missing.
 - Spaces, dashes, dots and asterisks in a chip number are dropped, and its letters are sent and
   shown as capitals.
 - The list of registries is refused whole if it's empty, or has a blank name, a repeated name, or a
   bad or repeated URL. A host's case, the usual port or a last slash doesn't make a URL different.
+  No other repeat is refused. `City` and `city` are two names, and URLs that differ by http and
+  https, a dot after the host, a doubled slash or a %-escape are two registries.
 - Brief failures are a failed or dropped connection, a reply that isn't valid HTTP, a 200 reply
   that's cut off, an old "no record", and the statuses 408, 429 and 5xx. Other statuses aren't
   retried, even if their reply is cut off. Nor is an untrusted certificate, or a 200 reply that's
@@ -60,11 +45,15 @@
   without TLS's close_notify.
 - Retries wait 100 ms, doubling to 1 s, less a random part of up to half. A longer Retry-After is
   obeyed by retries and backup calls alike, whichever call it was given to. A registry is given up
-  on as soon as its next wait would pass the deadline.
+  on as soon as its next wait would pass the deadline, so retries may stop up to 1 s early.
 - A Retry-After that's a date is measured from the reply's Date, or from our clock if it has none.
 - A call that's unanswered after 2 s stays open, and backup calls are made beside it, one at a time.
   The first gets 2 s, and each later one twice as long as the last. The first clear answer counts,
   and if two come together, a match beats "no record".
+- A backup is hung up on when its time is up. So if the first call is lost, a registry that takes
+  over 4 s isn't heard within the default 10 s.
+- An error whose body stalls is treated as a stalled call. It can hold the result until the
+  deadline, and a backup is made before its Retry-After is seen.
 - If a call fails while its backup is open, the backup stays open, and a retry doesn't wait for it.
   Even a registry that's given up on isn't missing until that backup has ended.
 - In a detail, any of Unicode's spaces is a space, such as a no-break one. A tab or a line break
@@ -73,5 +62,6 @@
 - Bytes that aren't UTF-8 are read as U+FFFD in a match. They make a "no record" a missing answer.
 - A provisional match waits for every registry above it, even after one of them has failed, and
   names only those above it.
+- An interrupted search gives no result, even if it had found a match.
 - SIGTERM and SIGHUP act as Ctrl-C does. The program then ends by the signal that it received.
 - Control characters in a registry's text are shown as U+FFFD.

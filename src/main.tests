@@ -695,7 +695,7 @@ test "the chip is looked up in its plain spelling" {
 test "nobody is asked about a mistyped chip, or with no time to answer" {
   with_chip_listed_at([], () => {
     since = checkpoint()
-    expect run_command("98511234567890")
+    expect run_command(each("98511234567890", "3D9.1BF1234567"))
       == refused("a chip number has 15 digits, 9 digits or 10 hexadecimal characters")
     expect run_command("{number} --deadline 0s").exit_code == 2
     expect since.outgoing_calls("GET").is_empty()
@@ -735,6 +735,29 @@ test "a faulty list of registries is refused whole" {
     expect search_with([good, `{"name":"b"}`]).exit_code == 2
     expect run_command("{number} --registries absent.json").exit_code == 2
     expect since.outgoing_calls("GET").is_empty()
+  })
+}
+
+test "names may differ by case alone, and a refused connection is named as the reason" {
+  refusal = "not sent, because the connection failed: connection refused"
+  (scanned, plain, entries, gaps): (Text, Text, List<Text>, Text) = each(
+    (
+      "0a1b-2c3d-4e",
+      "0A1B2C3D4E",
+      [entry("National", "http://127.0.0.1:1")],
+      "  National: {refusal}\n",
+    ),
+    (
+      "012*345*678",
+      "012345678",
+      [entry("City", "http://127.0.0.1:1/a"), entry("city", "http://127.0.0.1:1/b")],
+      "  City: {refusal}\n  city: {refusal}\n",
+    ),
+  )
+  with_chip_listed_at([], () => {
+    write_file("registries.json", "[{entries.join(",")}]")
+    stdout = "INCONCLUSIVE: chip {plain} may still be registered. No answer from:\n{gaps}"
+    expect run_command("--deadline 45ms {scanned}") == CommandResult { exit_code: 5, stdout }
   })
 }
 
