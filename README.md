@@ -55,7 +55,8 @@ its Age. A reply with no Age is taken as new, so a cache that hides its age can'
 - **Exit codes.** The command returns 0, 3, 4 or 5 only if its one search had that verdict, wasn't
   interrupted, and had its report written. (`--help` also exits with 0.)
 - **Unregistered** needs a whole 200 reply from every registry that reads as "no record" for this
-  chip. If any reply that came in lists the chip in the form above, the result has a match.
+  chip. If any reply that came in reads as listing the chip, the result has a match.
+- **A reply is about this chip** exactly when its number differs in no more than the case of a to f.
 - **An old "no record"**, with an Age that isn't from 0 to 60, never helps to call a chip
   unregistered or to confirm a match.
 - **A match** is the highest-ranked one found, with the details that its registry's reply gave. It's
@@ -70,6 +71,8 @@ its Age. A reply with no Age is taken as new, so a cache that hides its age can'
 ### Where the proofs stop
 - They start from what the libraries make of the command line, the list's JSON and URLs, and each
   reply's HTTP and JSON. That parsing is only tested, and so is telling whether a reply came whole.
+- They take a reply's details as they were read. That details in any form can be read, which of them
+  are given, and how they're shown are only tested.
 - They show that a call goes to its registry's address. The `/chips/NUMBER` after that is only
   tested, but a reply counts only if it repeats the number.
 - They say what a result means, and not that there will be one. That a good list is accepted, and
@@ -77,9 +80,9 @@ its Age. A reply with no Age is taken as new, so a cache that hides its age can'
 - They say nothing about time. That the search stops when the rule says to is only tested.
 
 ## What's only tested
-The deadline, retries, backup calls, Retry-After, canceling, which signals interrupt and how soon,
-the rest of the report's words (including how a match is printed), exit codes 1 and 2, refusing a
-list for a bad or repeated URL, and HTTPS.
+The deadline, retries (including those after an old "no record"), backup calls, Retry-After,
+canceling, which signals interrupt and how soon, the rest of the report's words (including how a
+match is printed), exit codes 1 and 2, refusing a list for a bad or repeated URL, and HTTPS.
 
 The tests run the whole command against fake registries, with simulated faults, with generated mixes
 of overlapping calls, and against a plain model. test/run.py runs it over real sockets.
