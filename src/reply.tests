@@ -1,4 +1,3 @@
-import arrays
 import ./chip as chips
 
 fn scanned() -> Chip { chips.parse("012345678") else panic("it has nine digits") }
@@ -38,7 +37,7 @@ table shown(value: json.Tree) -> Text? {
 }
 
 test "a match counts, whatever JSON its details are" (details: [json.Sample; 3]) {
-  [pet, owner, contact] = arrays.map(details, detail => detail.tree())
+  (pet, owner, contact) = (details[0].tree(), details[1].tree(), details[2].tree())
   body = json.object()
     .put("pet", pet)
     .put("chip", "012345678")
