@@ -39,8 +39,7 @@ fn parse_record(text: Str) -> Record {
 fn detail(doc: json.Doc, name: Str) -> Detail? {
   given = doc.root()
     .entries()
-    .filter(member => member.name == name)
-    .filter_map(member => parse_detail(member.value))
+    .filter_map(member => if member.name == name { parse_detail(member.value) } else { none })
   Detail.of(given.join("; "))
 }
 
