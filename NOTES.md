@@ -1,9 +1,11 @@
 # Notes
 
 ## Open questions about the spec
-- **Does rule 8 cover a detail that stops the reply from being JSON?** It's taken not to. A reply
-  with `"contact": 0555`, `NaN`, or a bare quote or line break in a text is a missing answer, since
-  there's no sure way to tell where that detail ends, or that the reply is whole.
+- **Is a tab in a list a space?** It's taken not to be, as in a detail, while a no-break space is.
+  So a line of tabs is a BAD NUMBER, and a tab beside a label is shown as U+FFFD. One beside a good
+  number does no harm.
+- **Who gets a registry's free place, a retry or a first call?** They take it by turns, so that
+  neither a long list nor a few failing chips can keep the other kind waiting until the deadline.
 
 ## Rules that must always hold
 1. A chip is called unregistered only when every registry has clearly said that it has no record of
@@ -13,14 +15,18 @@
 3. When the result is provisional or inconclusive, I'm told each registry whose missing answer made
    it so.
 4. I get the result as soon as no outstanding answer could change it, and never sooner. The
-   remaining calls are canceled.
+   remaining calls are canceled. In a list, its entry also waits for those above it.
 5. The search ends by the deadline, whatever the registries do. Until then, brief failures are
    retried.
 6. An interrupt stops every call, and is never mistaken for a result.
 7. A "no record" that says it's over a minute old never helps to call a chip unregistered, or to
    confirm a lower-ranked match.
 8. A whole reply that says this chip is registered is never lost because of the form of its pet,
-   owner or contact.
+   owner or contact. But a detail that stops a reply from being JSON makes it a missing answer, as
+   `0555`, `NaN`, or a bare quote or line break in a text does.
+9. No animal is lost or mixed up: a finished run gives each line of a list one entry, for its own
+   chip, and saves exactly the unsettled lines.
+10. Each chip in a list gets its result by the same rules as a chip searched alone.
 
 ## Other rules
 - A chip number has 15 digits, 9 digits or 10 hexadecimal characters. No other form is accepted,
@@ -65,3 +71,14 @@
 - An interrupted search gives no result, even if it had found a match.
 - SIGTERM and SIGHUP act as Ctrl-C does. The program then ends by the signal that it received.
 - Control characters in a registry's text are shown as U+FFFD.
+- A Retry-After holds back the other chips in a list whatever reply it came with, even a clear one.
+  Calls that are already open go on.
+- A call's 2 s before a backup start when it's made, and not while it waits its turn. If a retry
+  never gets its turn, the reason given is the failure before it.
+- All the carriage returns at the end of a list's line belong to its ending, even on a last line
+  with no line feed. A byte-order mark anywhere but at the start of the list is ordinary text.
+- Each line of a repeated chip is counted in the total, and saved if it's unsettled. Bad numbers are
+  never called the same chip.
+- If an entry can't be written, the list's remaining calls are canceled.
+- Once a list's total has been written, an interrupt is too late. The `--again` file is still saved,
+  and the exit code is the list's.
