@@ -110,6 +110,12 @@ test "a detail that's named twice loses neither value" {
   expect read_members("{denied},{members}") == contradiction
 }
 
+test "a detail that stops a reply from being JSON makes it no answer" {
+  contact = each("0555", "NaN", `"Ann "Lee"`, "\"555\n0100\"")
+  expect read_members("{each(listed, denied)},\"contact\":{contact}")
+    == :missing("its reply couldn't be understood")
+}
+
 test "a reply that names the chip or the status twice is no answer, even if they agree" {
   again = each(
     `"chip":"012345678"`,
