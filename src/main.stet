@@ -5,6 +5,7 @@ import io
 import settings
 import sockets
 import ./chip
+import ./gate { Gates, Traffic }
 import ./ranking
 import ./report
 import ./search
@@ -97,7 +98,9 @@ fn main() -> u8 {
   // The report says why each call failed, so the client needn't log it too.
   (verdict, interrupt) = with Http = client.new_pool(quiet: true) {
     sockets.until_signal([:int, :term, :hup], time_to_stop, () => {
-      search.run(registries, scanned, options.deadline)
+      with Traffic = Gates.new(registries.size, chip_count: 1) {
+        search.run(registries, scanned, options.deadline, position: 0)
+      }
     })
   }
 

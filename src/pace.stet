@@ -1,13 +1,12 @@
-// When one registry may be called. It has a main call, which is retried if it fails, and backup
-// calls, which are made while the main one is unanswered. Each has to know what the other was told.
+// When one registry gets backup calls about one chip. It has a main call, which is retried if it
+// fails, and backup calls, which are made while the main one is unanswered.
 
 // How long a main call may go unanswered before a backup is made, and how long the first one gets.
 const patience = 2s
 const time_between_backups = 1s
 
 pub type Pace {
-  held_until: MonotonicTime = MonotonicTime.distant_past(),  // the end of the latest Retry-After
-  backup_due: MonotonicTime? = none,                         // none while no backup is wanted
+  backup_due: MonotonicTime? = none,  // none while no backup is wanted
   backup_timeout: Duration = patience,
   is_backup_open: Bool = false,
   has_given_up: Bool = false,
@@ -16,11 +15,6 @@ pub type Pace {
 pub fn Pace.new() -> Pace { Pace {} }
 
 pub type BackupStep = call(timeout: Duration) | wait(Duration) | stop
-
-// The registry asked not to be called before `time`.
-pub fn Pace.hold_until(edit self, time: MonotonicTime) { @held_until = max(@held_until, time) }
-
-pub fn Pace.hold_left(self, now: MonotonicTime) -> Duration { max(@held_until - now, 0s) }
 
 pub fn Pace.begin_main_call(edit self, now: MonotonicTime) {
   @backup_due = now + patience
@@ -36,12 +30,12 @@ pub fn Pace.give_up(edit self) -> Bool {
 }
 
 // After `:call`, the backup counts as open until `end_backup`.
-pub fn Pace.next_backup_step(edit self, now: MonotonicTime) -> BackupStep {
+pub fn Pace.next_backup_step(edit self, now: MonotonicTime, hold_left: Duration) -> BackupStep {
   if @has_given_up { return :stop }
 
   // Even if a main call began now, its backup wouldn't be due any sooner than this.
   due = @backup_due else return :wait(patience)
-  wait = max(due - now, @hold_left(now))
+  wait = max(due - now, hold_left)
   if wait > 0s { return :wait(wait) }
 
   @is_backup_open = true

@@ -4,6 +4,7 @@ import tasks
 import time
 import web
 import ./chip { Chip }
+import ./gate { Ticket }
 import ./pace { Pace }
 import ./reply
 import ./verdict { Answer }
@@ -13,18 +14,10 @@ pub data Registry { name: Text, site: web.Site }
 const first_retry_delay = 100ms
 const max_retry_delay = 1s
 
-shared port Pacing = Pace {
-  hold_until,
-  hold_left,
-  begin_main_call,
-  end_main_call,
-  give_up,
-  next_backup_step,
-  end_backup,
-}
+shared port Pacing = Pace { begin_main_call, end_main_call, give_up, next_backup_step, end_backup }
 
 // Retries brief failures for as long as it's allowed to wait, so call it under a deadline.
-pub fn Registry.ask(self, chip: Chip) -> Answer {
+pub fn Registry.ask(self, chip: Chip, ticket: Ticket) -> Answer {
   claim before Registry.call(called, asked, _) { called == self and asked == chip }
   claim never uses network except [Registry.call]
 
@@ -44,12 +37,12 @@ pub fn Registry.ask(self, chip: Chip) -> Answer {
   (answer, backup) = with Pacing = Pace.new() {
     tasks.all(
       () => {
-        heard = @call_with_retries(chip)
+        heard = @call_with_retries(chip, ticket)
         if heard is not :missing(_) or not Pacing.give_up() { tasks.cancel_siblings() }
         heard
       },
       () => {
-        heard = @call_as_backup(chip)
+        heard = @call_as_backup(chip, ticket)
         if heard is some(:found(_) | :no_record) { tasks.cancel_siblings() }
         heard
       },
@@ -75,7 +68,9 @@ fn both_reasons(reason: Str, backup_reason: Str) -> Text {
   }
 }
 
-fn Registry.call_with_retries(self, chip: Chip) -> Answer {
+fn Registry.call_with_retries(self, chip: Chip, ticket: Ticket) -> Answer {
+  if not ticket.wait_for_first_call() { return :missing("it couldn't be asked in time") }
+
   var retries = backoff.Backoff.new(Int.max_value(), first_retry_delay, max_retry_delay)
   var if_time_runs_out = "time ran out"
   loop {
@@ -83,39 +78,33 @@ fn Registry.call_with_retries(self, chip: Chip) -> Answer {
     sent = @call(chip, forever)
     Pacing.end_main_call()
 
+    // The chip that gets this place next has to know of a Retry-After.
+    note_requested_wait(sent, ticket)
+    ticket.end_call()
+
     answer = reply.read(sent, chip)
     :missing(reason) = answer else return answer
     if tasks.is_canceled() { return :missing(if_time_runs_out) }
-    note_requested_wait(sent)
-    if not may_be_brief(sent, answer) or not wait_to_retry(edit retries) { return answer }
+    if not may_be_brief(sent, answer) { return answer }
+    if not ticket.wait_for_retry(retries.next_delay()) { return answer }
     if_time_runs_out = "time ran out on a retry (before that, {reason})"
   }
 }
 
-// Returns false if there's no time for a retry.
-fn wait_to_retry(edit retries: backoff.Backoff) -> Bool {
-  while retries.wait(at_least: Pacing.hold_left(Clock.monotonic())) {
-    // Meanwhile, a backup call may have been told to wait longer.
-    if Pacing.hold_left(Clock.monotonic()) == 0s { return true }
-  }
-
-  false
-}
-
 // Goes on until there's a clear answer, it's canceled or the registry has been given up on. The
 // only failure that it reports is an old copy.
-fn Registry.call_as_backup(self, chip: Chip) -> Answer? {
+fn Registry.call_as_backup(self, chip: Chip, ticket: Ticket) -> Answer? {
   var failure: Answer? = none
   while not tasks.is_canceled() {
-    match Pacing.next_backup_step(Clock.monotonic()) {
+    match Pacing.next_backup_step(Clock.monotonic(), ticket.hold_left()) {
       :stop => break
       :wait(delay) => _ = tasks.sleep(delay)
       :call(timeout) => {
         sent = @call(chip, timeout)
+        note_requested_wait(sent, ticket)
         answer = reply.read(sent, chip)
         if answer is not :missing(_) { return answer }
         if answer == reply.old_copy { failure = answer }
-        note_requested_wait(sent)
         Pacing.end_backup(Clock.monotonic(), may_be_brief(sent, answer))
       }
     }
@@ -142,13 +131,13 @@ fn may_be_brief(sent: web.SendResult, answer: Answer) -> Bool {
 
 fn is_brief_status(status: u16) -> Bool { status is 408 | 429 | 500..=599 }
 
-fn note_requested_wait(sent: web.SendResult) {
+fn note_requested_wait(sent: web.SendResult, ticket: Ticket) {
   :response(response) = sent else return
 
   // A Retry-After date is on the registry's clock, which may not agree with ours.
   now = Clock.now()
   their_now = time.parse_http(response.header("date") else "", now) else now
-  if response.retry_after(their_now) is some(wait) { Pacing.hold_until(Clock.monotonic() + wait) }
+  if response.retry_after(their_now) is some(wait) { ticket.hold_for(wait) }
 }
 
 fn Registry.call(self, chip: Chip, timeout: Duration) -> web.SendResult {

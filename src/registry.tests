@@ -1,4 +1,5 @@
 import ./chip as chips
+import ./gate { Gates, Traffic }
 import ./verdict { Record }
 
 const rex = Answer.found(Record { pet: "Rex" })
@@ -16,7 +17,10 @@ fn is_retried(sent: web.SendResult) -> Bool {
   registry = Registry { name: "City", site: web.site("https://city.example") }
   scanned = chips.parse("012345678") else panic("it has nine digits")
   var http = web.FakeHttp { replies: [sent] }
-  with Http = edit http { expect registry.ask(scanned) is :missing(_) }
+  with Http = edit http, Traffic = Gates.new(1, 1) {
+    expect registry.ask(scanned, Ticket { rank: 0, position: 0 }) is :missing(_)
+  }
+
   http.sent.size > 1
 }
 

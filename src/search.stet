@@ -1,6 +1,7 @@
 // Asks all the registries at once, under one deadline, and stops when the verdict is settled.
 import tasks
 import ./chip { Chip }
+import ./gate { Ticket }
 import ./ranking { Ranking }
 import ./registry { Registry }
 import ./verdict { Answer, Finding, Gap, Match, Verdict }
@@ -33,9 +34,11 @@ spec fn are_the_gaps(gaps: [Gap], registries: [Registry], count: Int, chip: Chip
     }
 }
 
+// The chip takes its turns at the caller's gates, by its `position` among those that share them.
+//
 // Progress only decides when to stop. The verdict comes from what each task returns, and a task
 // that's canceled returns a missing answer, so stopping can't make a chip look unregistered.
-pub fn run(registries: Ranking, chip: Chip, deadline: Duration) -> Verdict {
+pub fn run(registries: Ranking, chip: Chip, deadline: Duration, position: Int) -> Verdict {
   // Each registry is asked just once, so the claims below can't pick among its answers.
   claim Registry.ask.calls.size == registries.size
   claim every registry in registries { Registry.ask(registry, chip) called }
@@ -66,7 +69,7 @@ pub fn run(registries: Ranking, chip: Chip, deadline: Duration) -> Verdict {
 
   findings = with Progress = Answers { so_far: List.filled(registries.size, none) } {
     tasks.limit_waits(deadline, () => tasks.map_index(registries.size, rank => {
-      answer = registries[rank].ask(chip)
+      answer = registries[rank].ask(chip, Ticket { rank, position })
       Progress.record(rank, answer)
       if Progress.is_settled() { tasks.cancel_siblings() }
       Finding { registry: registries[rank].name, answer }
