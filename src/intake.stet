@@ -1,0 +1,51 @@
+// Reads a list of animals. Each line has a chip number, and optionally a comma and a label.
+import ./chip { Chip }
+
+// A line that isn't blank. It's kept as bytes, so that it can be saved just as it was written.
+pub data Line { number: Int, written: List<u8> }
+
+const byte_order_mark = "\u{feff}"
+
+pub fn parse(list: [u8]) -> List<Line> {
+  var lines = List<Line>()
+  for index, row in (list.strip_prefix(byte_order_mark) else list).lines() {
+    written = row.trim_end_chars("\r")
+    if not is_blank(written) { lines.push(Line { number: index + 1, written }) }
+  }
+
+  lines
+}
+
+// What was given as the chip number.
+pub fn Line.scanned(self) -> Text { trim_spaces(@written.cut(',').0.utf8_lossy()) }
+
+pub fn Line.label(self) -> Text {
+  label = @written.cut(',').1 else return ""
+  trim_spaces(label.utf8_lossy())
+}
+
+pub fn Line.chip(self) -> Chip? { chip.parse(@scanned()) }
+
+// Each chip once, in the order of their first lines.
+pub fn distinct_chips(lines: [Line]) -> List<Chip> {
+  Set.of(lines.filter_map(line => line.chip())).keys()
+}
+
+fn is_blank(written: [u8]) -> Bool { written.utf8_lossy().chars.all(is_space) }
+
+// As in a detail, a tab isn't a space.
+fn is_space(char: Char) -> Bool { char.is_space() and not char.is_unsafe_to_print() }
+
+fn trim_spaces(text: Str) -> Text {
+  var start: Int? = none, end = 0, at = 0
+  for char in text.chars {
+    if not is_space(char) {
+      start = start else at
+      end = at + char.utf8_size()
+    }
+
+    at += char.utf8_size()
+  }
+
+  if start is some(first) { text[first..end] } else { "" }
+}
