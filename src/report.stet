@@ -58,4 +58,4 @@ fn gap_lines(gaps: [Gap]) -> Text {
 fn labeled_line(label: Str, value: Str) -> Text { "  {printable(label)}: {printable(value)}\n" }
 
 // Keeps other people's text from adding a line to the report, or from controlling the terminal.
-fn printable(text: Str) -> Text { printf.replace_control_chars(text) }
+pub fn printable(text: Str) -> Text { printf.replace_control_chars(text) }
