@@ -1,26 +1,33 @@
-// chipsearch [--registries FILE] [--deadline TIME] CHIP
+// chipsearch [--registries FILE] [--deadline TIME] (CHIP | --list FILE)
 import cli
 import client
 import io
 import settings
 import sockets
+import unix
+import ./batch
 import ./chip
+import ./entry
+import ./intake
 import ./gate { Gates, Traffic }
 import ./ranking
 import ./report
 import ./search
 import ./verdict { Verdict }
 
-// Searches ranked pet microchip registries for a chip.
+// Searches ranked pet microchip registries for a chip, or for each chip in a list.
 // Exits with 0 for a match, 3 for a provisional match, 4 if unregistered and 5 if inconclusive.
+// A list exits with 0 if every entry is a match or unregistered, and otherwise with 6.
 data Options {
-  chip: Text,                // the number that the scanner shows
+  chip: Text?,               // the number that the scanner shows
+  list: cli.FileOrDash?,     // in place of CHIP, lines of NUMBER or NUMBER,LABEL (- for stdin)
   registries: cli.File?,     // the registries to ask, best first (default: registries.json)
   deadline: Deadline = 10s,  // how long the whole search may take
-}
+} where (chip is none) != (list is none), "give either CHIP or --list"
 
 Options is cli.Cli {
   chip as "CHIP"
+  list as "--list FILE"
   registries as "-r --registries FILE"
   deadline as "-d --deadline TIME"
 }
@@ -29,6 +36,8 @@ type Deadline = Duration where it > 0s, "has to be more than zero"
 
 const output_lost: u8 = 1
 const bad_input: u8 = 2
+
+const interrupts: List<unix.SignalKind> = [:int, :term, :hup]
 
 // After a signal, the program is killed if it hasn't ended in this time.
 const time_to_stop = 2s
@@ -44,33 +53,19 @@ fn load_ranking() -> ranking.Ranking {
   ranking.from_entries(entries)
 }
 
-fn main() -> u8 {
-  // Each of these exit codes means its own verdict, from the one search that's made.
-  claim search.run.calls.size <= 1
+pub fn main() -> u8 {
+  // Any exit code that isn't for bad input is that of the one search that was asked for.
+  claim search_chip.calls.size + search_list.calls.size <= 1
   claim never uses Exit except [cli.read]  // --help exits with 0.
-  claim if result == 0 { search.run returned :confirmed(_) }
-  claim if result == 3 { search.run returned :provisional(_, _) }
-  claim if result == 4 { search.run returned :unregistered }
-  claim if result == 5 { search.run returned :inconclusive(_) }
-
-  // They also mean that the report was written. It's of that search, and nothing else is printed.
-  claim if result is 0 | 3 | 4 | 5 { io.write_stdout returned _ }
-  claim never uses Stdout except [io.write_stdout, cli.read, cli.report]
-  claim before io.write_stdout(output) {
-    any search.run(_, searched, _) returned verdict {
-      output == report.text(verdict, searched).bytes
-    }
+  claim if result is 0 | 3..=6 {
+    search_chip returned (result) or search_list returned (result)
   }
 
-  // An interrupted search is never reported.
-  claim before io.write_stdout(_) {
-    any sockets.until_signal<Verdict>(_, _, _) returned (_, interrupt) { interrupt is none }
-  }
-
-  // The search is for the chip that was given, by the deadline that was given.
-  claim before search.run(_, searched, deadline) {
+  claim never uses search.run except [search_chip, search_list]
+  claim never uses Stdout except [search_chip, search_list, cli.read, cli.report]
+  claim before search_chip(number, deadline) {
     any cli.read<Options>(_, _, _, _, _) returned given {
-      chip.parse(given.chip) == searched and given.deadline == deadline
+      given.chip == number and given.deadline == deadline
     }
   }
 
@@ -89,7 +84,38 @@ fn main() -> u8 {
   }
 
   options = cli.read<Options>("chipsearch") catch e { return cli.report(e) }
-  scanned = chip.parse(options.chip) else return io.report(
+  if options.chip is some(number) { return search_chip(number, options.deadline) }
+  search_list(options.list?.path(), options.deadline)
+}
+
+fn search_chip(number: Str, deadline: Duration) -> u8 {
+  // Each of these exit codes means its own verdict, from the one search that's made.
+  claim search.run.calls.size <= 1
+  claim if result == 0 { search.run returned :confirmed(_) }
+  claim if result == 3 { search.run returned :provisional(_, _) }
+  claim if result == 4 { search.run returned :unregistered }
+  claim if result == 5 { search.run returned :inconclusive(_) }
+
+  // They also mean that the report was written. It's of that search, and nothing else is printed.
+  claim if result is 0 | 3 | 4 | 5 { io.write_stdout returned _ }
+  claim never uses Stdout except [io.write_stdout]
+  claim before io.write_stdout(output) {
+    any search.run(_, searched, _) returned verdict {
+      output == report.text(verdict, searched).bytes
+    }
+  }
+
+  // An interrupted search is never reported.
+  claim before io.write_stdout(_) {
+    any sockets.until_signal<Verdict>(_, _, _) returned (_, interrupt) { interrupt is none }
+  }
+
+  // The search is for the chip that was given, by the deadline that was given.
+  claim before search.run(_, searched, allowed, _) {
+    chip.parse(number) == searched and allowed == deadline
+  }
+
+  scanned = chip.parse(number) else return io.report(
     bad_input,
     "chipsearch: a chip number has 15 digits, 9 digits or 10 hexadecimal characters",
   )
@@ -97,22 +123,59 @@ fn main() -> u8 {
 
   // The report says why each call failed, so the client needn't log it too.
   (verdict, interrupt) = with Http = client.new_pool(quiet: true) {
-    sockets.until_signal([:int, :term, :hup], time_to_stop, () => {
+    sockets.until_signal(interrupts, time_to_stop, () => {
       with Traffic = Gates.new(registries.size, chip_count: 1) {
-        search.run(registries, scanned, options.deadline, position: 0)
+        search.run(registries, scanned, deadline, position: 0)
       }
     })
   }
 
   // The verdict of an interrupted search would blame registries that weren't given their time.
-  if interrupt is some(signal) {
-    Signals.exit_with_signal(signal)  // Shells expect this, and it takes effect when main returns.
-    return io.report(signal.exit_code(), "chipsearch: interrupted, so there's no result")
-  }
+  if interrupt is some(signal) { return end_by(signal) }
 
   io.write_stdout(report.text(verdict, scanned)) catch e {
     return io.report(output_lost, "chipsearch: the result couldn't be written: {e}")
   }
 
   report.exit_code(verdict)
+}
+
+// The list is standard input if it has no path.
+fn search_list(list: Path?, deadline: Duration) -> u8 {
+  registries = load_ranking() catch e { return io.report(bad_input, "chipsearch: {e}") }
+  (ending, interrupt) = with Http = client.new_pool(quiet: true) {
+    sockets.until_signal(interrupts, time_to_stop, () => work_through(list, registries, deadline))
+  }
+
+  match (ending, interrupt) {
+    (:finished(exit_code), _) => exit_code
+    (_, some(signal)) => end_by(signal)
+    (:unreadable(e), none) => io.report(bad_input, "chipsearch: the list couldn't be read: {e}")
+    (:unreported(e), none) =>
+      io.report(output_lost, "chipsearch: the result couldn't be written: {e}")
+    (:interrupted, none) => panic("only a signal cancels the report")
+  }
+}
+
+type ListEnding =
+  | finished(exit_code: u8)
+  | unreadable(io.Error)
+  | unreported(io.Error)
+  | interrupted
+
+fn work_through(list: Path?, registries: ranking.Ranking, deadline: Duration) -> ListEnding {
+  contents = (io.reader_or_stdin(list).read_all()) catch e { return :unreadable(e) }
+  entries = batch.run(registries, intake.parse(contents), deadline) catch e {
+    return match e {
+      io.Error(error) => :unreported(error)
+      batch.Interrupted(_) => :interrupted
+    }
+  }
+
+  :finished(entry.exit_code(entries))
+}
+
+fn end_by(signal: unix.SignalKind) -> u8 {
+  Signals.exit_with_signal(signal)  // Shells expect this, and it takes effect when main returns.
+  io.report(signal.exit_code(), "chipsearch: interrupted, so there's no result")
 }
