@@ -3,8 +3,8 @@ import json
 import sim
 import unix
 import server/scenarios {
-  CommandResult, FakeResponse, PeerRequest, Peers, peer_address, run_command, start_command,
-  write_file,
+  CommandResult, FakeResponse, PeerRequest, Peers, peer_address, run_command, set_peer,
+  start_command, write_file,
 }
 import ./main
 
@@ -210,5 +210,200 @@ test "repeated chips and bad numbers each get an entry" {
         + "Line 6: Cage 2 (same chip as line 1)\n{tabby}\n"
         + "Total 6: 0 match, 0 provisional, 0 unregistered, 3 inconclusive, 3 bad.\n",
     }
+  })
+}
+
+// ## Sharing a registry
+
+const not_asked = "it couldn't be asked in time"
+
+// Searches the list, and checks how long that takes, to within a tenth of a second.
+fn search_taking(time: Duration, options: Str = "") -> CommandResult {
+  started = Clock.monotonic()
+  ended = run_command("--list hold.txt {options}")
+  expect time <= Clock.monotonic() - started < time + 100ms
+  ended
+}
+
+fn pets_asked(registry: Str) -> List<Int> { calls_to(registry).map(call => call.pet) }
+
+// A fake's timer, and each trip to or from it, may be off by 1 ms.
+const slack = 5ms
+
+fn most_open_at_once(calls: [Call]) -> Int? {
+  calls.map(made => calls.count(call => call.at <= made.at < call.at + call.delay - slack)).max()
+}
+
+test "a silent registry gets eight calls, and doesn't delay the other" {
+  Peers.usual["National"] = silence
+  Peers.usual["City"] = listed.after(50ms)
+  with_list(both, list_of(100), () => {
+    expect search_taking(1500ms, "--deadline 1500ms") == CommandResult {
+      exit_code: 6,
+      stdout: joined(1, 8, pet => provisional(pet, "time ran out"))
+        + joined(9, 100, pet => provisional(pet, not_asked))
+        + "Total 100: 0 match, 100 provisional, 0 unregistered, 0 inconclusive, 0 bad.\n",
+    }
+
+    expect pets_asked("National").sorted() == [1, 2, 3, 4, 5, 6, 7, 8]
+    expect pets_asked("City").map(pet => (pet - 1) / 8) == List.filled_by(100, call => call / 8)
+    expect most_open_at_once(calls_to("City")) == 8
+  })
+}
+
+test "matches at the top don't wait for a silent registry" {
+  Peers.usual["National"] = silence
+  Peers.usual["City"] = listed.after(50ms)
+  with_list(both.reversed(), list_of(100), () => {
+    expect search_taking(650ms, "--deadline 1500ms") == CommandResult {
+      stdout: joined(1, 100, pet => confirmed(pet, "City"))
+        + "Total 100: 100 match, 0 provisional, 0 unregistered, 0 inconclusive, 0 bad.\n",
+    }
+  })
+}
+
+test "a chip that's certain gives up its place, or its turn" {
+  for pet in 1..=8 { script("National", pet, [listed.after(1s)]) }
+  for pet in 9..=19 { script("National", pet, [listed]) }
+  script("National", 8, [not_listed])
+  script("City", 8, [listed.after(1s)])
+  script("City", 20, [listed])
+  Peers.usual["City"] = silence
+  with_list(both, list_of(20), () => {
+    expect search_taking(1s).exit_code == 0
+    expect pets_asked("City").sorted() == [1, 2, 3, 4, 5, 6, 7, 8, 20]
+  })
+}
+
+test "a chip on several lines is searched once" {
+  with_list(both, "{number(1)},Rex\n000-000-000-000-001\n{number(1)}", () => {
+    expect search_taking(0s).exit_code == 0 and Peers.calls.size == 2
+  })
+}
+
+test "chips that keep failing don't hold up the others" {
+  for pet in 1..=8 {
+    script("National", pet, List.filled(6, Reply { says: :status(503) }))
+  }
+
+  with_list(["National"], list_of(20), () => {
+    expect run_command("--list hold.txt").exit_code == 0
+    expect Peers.calls.size == 20 + 8 * 6
+    expect Peers.calls.all(call => call.pet <= 8 or call.at < Peers.calls[0].at + 50ms)
+  })
+}
+
+test "a backup needs no place, and is timed from its own chip's call" {
+  for pet in 1..=16 { script("National", pet, [silence, listed]) }
+  with_list(["National"], list_of(16), () => {
+    expect search_taking(4s).exit_code == 0 and Peers.calls.size == 32
+  })
+}
+
+fn come_back_in(seconds: Int) -> Reply { Reply { says: :status(429), retry_after: seconds } }
+
+test "a Retry-After holds back the calls for every chip" {
+  script("National", 1, [come_back_in(1)])
+  Peers.usual["National"] = not_listed.after(100ms)
+  with_list(["National"], list_of(20), () => {
+    expect search_taking(1200ms) == CommandResult {
+      stdout: joined(1, 20, unregistered)
+        + "Total 20: 0 match, 0 provisional, 20 unregistered, 0 inconclusive, 0 bad.\n",
+    }
+
+    expect Peers.calls.count(call => call.at < Peers.calls[0].at + 1s) == 8
+    expect Peers.calls.size == 21
+  })
+}
+
+test "nothing waits for a Retry-After that passes the deadline" {
+  script("National", 1, [come_back_in(60)])
+  Peers.usual["National"] = not_listed.after(100ms)
+  with_list(["National"], list_of(20), () => {
+    expect search_taking(100ms) == CommandResult {
+      exit_code: 6,
+      stdout: inconclusive(1, "it replied with HTTP status 429")
+        + joined(2, 8, unregistered)
+        + joined(9, 20, pet => inconclusive(pet, not_asked))
+        + "Total 20: 0 match, 0 provisional, 7 unregistered, 13 inconclusive, 0 bad.\n",
+    }
+
+    expect Peers.calls.size == 8
+  })
+}
+
+test "a Retry-After on any reply holds back other chips' backups, but not another registry" {
+  says: Says = each(:listed, :status(403), :status(429))
+  script("City", 1, [Reply { says, retry_after: 3 }])
+  script("City", 2, [silence])
+  Peers.usual["City"] = not_listed.after(20ms)  // No place is freed before the Retry-After.
+  with_list(both, list_of(20), () => {
+    _ = search_taking(3s)
+    expect Peers.calls.count(call => call.at < Peers.calls[0].at + 3s) == 20 + 8
+  })
+}
+
+// ## Any mix of answers, delays and faults
+
+type Habit = listed | not_listed | forbidden | flaky | stalls_once
+data Behavior { habit: Habit, tenths: Tenths }
+type Tenths = Int where 0 <= it <= 3
+
+table first_replies(habit: Habit) -> List<Reply> {
+  :listed      => [listed]
+  :not_listed  => [not_listed]
+  :forbidden   => [Reply { says: :status(403) }]
+  :flaky       => [come_back_in(1), Reply { says: :status(503) }, listed]
+  :stalls_once => [silence, not_listed]
+}
+
+type Pet = Int where 1 <= it <= 12
+
+test "each chip in a list gets the report that it would get alone" (
+  behaviors: [[Behavior; 2]; 12],
+  repeats: [Pet; 3],
+) {
+  for index, by_rank in behaviors {
+    for rank, behavior in by_rank {
+      replies = first_replies(behavior.habit)
+      script(
+        both[rank],
+        index + 1,
+        replies.map(reply => reply.after(reply.delay + 100ms * behavior.tenths)),
+      )
+    }
+  }
+
+  pets = repeats.map(pet => Int(pet)) + List.filled_by(12, index => index + 1)
+  with_list(both, pets.map(number).join("\n"), () => {
+    alone = tasks.map_index(12, index => run_command(number(index + 1)))
+    var expected = ""
+    for index, pet in pets {
+      first = pets.find(pet) else panic("it's in the list")
+      note = if first < index { " (same chip as line {first + 1})" } else { "" }
+      expected += "Line {index + 1}{note}\n{alone[pet - 1].stdout}\n"
+    }
+
+    Peers.calls.clear()
+    together = run_command("--list hold.txt --deadline 1m")
+    expect together.stdout.cut_last_text("Total 15: ").0 == expected
+    expect together.exit_code == if alone.all(ended => ended.exit_code is 0 | 4) { 0 } else { 6 }
+  })
+}
+
+test "whatever the network does, no pet gets another's answer or is wrongly cleared" {
+  Peers.usual["City"] = listed
+  with_list(both, list_of(10), () => {
+    for name in both { set_peer(name, :flaky(40), optional: true) }
+    ended = simulate(only: [], () => run_command("--list hold.txt --deadline 2s"))
+    entries = ended.stdout.split_text("\n\n")
+    expect entries.size == 11 and entries[10].starts_with("Total 10: ")
+    for pet in 1..=10 {
+      expect "{entries[pet - 1]}\n\n" == confirmed(pet, "City")
+        or entries[pet - 1].starts_with(provisional(pet, "").trim_end())
+        or entries[pet - 1].starts_with("Line {pet}\nINCONCLUSIVE: chip {number(pet)} ")
+    }
+
+    expect ended.exit_code == if entries[10].contains(" 10 match") { 0 } else { 6 }
   })
 }
