@@ -82,3 +82,5 @@
 - If an entry can't be written, the list's remaining calls are canceled.
 - Once a list's total has been written, an interrupt is too late. The `--again` file is still saved,
   and the exit code is the list's.
+- `--again` can't be `-`, the file of registries or a folder that holds that file. Those exit with 2
+  before any call. For the last two, the message is that the file of registries can't be read.

@@ -3,8 +3,8 @@ import json
 import sim
 import unix
 import server/scenarios {
-  CommandResult, FakeResponse, PeerRequest, Peers, peer_address, run_command, set_peer,
-  start_command, write_file,
+  CommandResult, FakeResponse, PeerRequest, Peers, check_all_or_nothing, peer_address, read_file,
+  read_file_bytes, run_command, set_peer, start_command, write_file,
 }
 import ./main
 
@@ -123,7 +123,7 @@ fn with_three_pets(scene: fn()) {
 
 test "each entry is printed as soon as it and those above it are certain" {
   with_three_pets(() => {
-    process = start_command("--deadline 1s --list hold.txt")
+    process = start_command("--deadline 1s --list hold.txt --again hold.txt")
     expect process.wait_for_exit(50ms) is none
     first_two = confirmed(1, "National") + unregistered(2)
     expect process.stdout() == first_two
@@ -134,6 +134,7 @@ test "each entry is printed as soon as it and those above it are certain" {
       == first_two
         + provisional(3, "time ran out")
         + "Total 3: 1 match, 1 provisional, 1 unregistered, 0 inconclusive, 0 bad.\n"
+    expect read_file("hold.txt") == "{number(3)}\n"
   })
 }
 
@@ -142,20 +143,22 @@ test "after an interrupt, the entries printed stand and no more follow" {
     each((unix.SignalKind.int, 130), (unix.SignalKind.term, 143), (unix.SignalKind.hup, 129))
   with_three_pets(() => {
     write_file("hold.txt", list_of(4) + "12\n")
-    process = start_command("--deadline 1s --list hold.txt")
+    process = start_command("--deadline 1s --list hold.txt --again hold.txt")
     _ = tasks.sleep(500ms)
     process.signal(signal)
     expect process.wait_for_exit(10ms) == exit_code
     expect process.stdout() == confirmed(1, "National") + unregistered(2)
+    expect read_file("hold.txt") == list_of(4) + "12\n"
     expect process.stderr() == "chipsearch: interrupted, so there's no result\n"
   })
 }
 
 test "a report that can't be written ends the search at once" {
   with_three_pets(() => {
-    process = start_command("--list hold.txt")
+    process = start_command("--list hold.txt --again hold.txt")
     process.close_output()
     expect process.wait_for_exit(100ms) == 1
+    expect read_file("hold.txt") == list_of(3)
   })
 }
 
@@ -177,7 +180,14 @@ test "the deadline starts once the list is read, and an interrupt is heard befor
 }
 
 test "nobody is asked unless there's just one chip or one list that can be read" {
-  arguments = each("", "--list hold.txt 985112345678901", "--list absent.txt", "--list .")
+  arguments = each(
+    "",
+    "--list hold.txt 985112345678901",
+    "--list absent.txt",
+    "--list .",
+    "--again hold.txt",
+    "--again hold.txt 985112345678901",
+  )
   with_list(both, list_of(1), () => {
     ended = run_command(arguments)
     expect ended.exit_code == 2 and ended.stdout == "" and Peers.calls.is_empty()
@@ -210,6 +220,66 @@ test "repeated chips and bad numbers each get an entry" {
         + "Line 6: Cage 2 (same chip as line 1)\n{tabby}\n"
         + "Total 6: 0 match, 0 provisional, 0 unregistered, 3 inconclusive, 3 bad.\n",
     }
+  })
+}
+
+// ## Asking again
+
+test "today's unsettled lines are tomorrow's list" {
+  list = "985 112 345 678 901, Kennel 4 \n\n  \n 98511234567890 ,Kennel 5\n012*345*678\n"
+  with_list([], list, () => {
+    refuse_connections(both)
+    for (again, bad_line, last_line) in [("--again hold.txt", 4, 5), ("", 2, 3)] {
+      expect run_command("--deadline 45ms --list hold.txt {again}") == CommandResult {
+        exit_code: 6,
+        stdout: "Line 1: Kennel 4\n{unreachable("985112345678901", both)}\n"
+          + "Line {bad_line}: Kennel 5\nBAD NUMBER: \"98511234567890\" wasn't searched.\n\n"
+          + "Line {last_line}\n{unreachable("012345678", both)}\n"
+          + "Total 3: 0 match, 0 provisional, 0 unregistered, 2 inconclusive, 1 bad.\n",
+      }
+
+      expect read_file("hold.txt")
+        == "985 112 345 678 901, Kennel 4 \n 98511234567890 ,Kennel 5\n012*345*678\n"
+    }
+  })
+}
+
+test "an empty list leaves nothing to ask about again" {
+  with_list(both, "\n", () => {
+    write_file("again.txt", "985112345678901,Kennel 4\n")
+    stdout = "Total 0: 0 match, 0 provisional, 0 unregistered, 0 inconclusive, 0 bad.\n"
+    expect run_command("--list hold.txt --again again.txt") == CommandResult { stdout }
+    expect read_file("again.txt") == ""
+  })
+}
+
+test "a saved line keeps its bytes, but not its ending or a byte-order mark" {
+  with_list(both, "", () => {
+    written = concat([" 12,\tZo", [0xeb]])
+    input = concat(["\u{feff}", written, "\r\n{number(1)}\r\n34"])
+    expect run_command("--list - --again again.txt", input).exit_code == 6
+    expect read_file_bytes("again.txt") == concat([written, "\n34\n"])
+  })
+}
+
+test "if the lines can't be saved, the report stands and the exit code is 1" {
+  with_list(both, list_of(1), () => {
+    write_file("folder/other.txt", "")
+    ended = run_command("--list hold.txt --again {each("absent/again.txt", "folder")}")
+    expect ended.exit_code == 1 and ended.stdout.starts_with("{unregistered(1)}Total 1: ")
+  })
+}
+
+test "the list of registries can't be saved over" {
+  with_list(both, list_of(1), () => {
+    ended = run_command("--list hold.txt --again {each("registries.json", ".")}")
+    expect ended.exit_code == 2 and ended.stdout == "" and Peers.calls.is_empty()
+  })
+}
+
+test "whatever fails, the list is replaced whole or not at all" {
+  with_list(["National"], list_of(1), () => {
+    check_all_or_nothing("--list hold.txt --again hold.txt --deadline 10m")
   })
 }
 

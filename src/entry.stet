@@ -53,3 +53,13 @@ fn count(entries: [Entry], kind: Kind) -> Int {
 pub fn exit_code(entries: [Entry]) -> u8 {
   if entries.all(entry => entry.is_settled()) { 0 } else { 6 }
 }
+
+// The list to ask about again.
+pub fn unsettled_lines(entries: [Entry]) -> List<u8> {
+  var list = List<u8>()
+  for entry in entries {
+    if not entry.is_settled() { list += entry.line.written + ['\n'] }
+  }
+
+  list
+}

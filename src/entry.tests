@@ -42,3 +42,7 @@ test "only matches and unregistered chips are settled" {
   expect exit_code(entries_with([0, 2])) == 0
   expect exit_code(entries_with([0, each(1, 3, 4), 2])) == 6
 }
+
+test "the unsettled lines are kept in order" {
+  expect unsettled_lines(entries_with([4, 0, 3, 2, 1, 4])) == "4\n3\n1\n4\n".bytes
+}

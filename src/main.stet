@@ -1,9 +1,10 @@
-// chipsearch [--registries FILE] [--deadline TIME] (CHIP | --list FILE)
+// chipsearch [--registries FILE] [--deadline TIME] (CHIP | --list FILE [--again FILE])
 import cli
 import client
 import io
 import settings
 import sockets
+import tasks
 import unix
 import ./batch
 import ./chip
@@ -21,13 +22,17 @@ import ./verdict { Verdict }
 data Options {
   chip: Text?,               // the number that the scanner shows
   list: cli.FileOrDash?,     // in place of CHIP, lines of NUMBER or NUMBER,LABEL (- for stdin)
+  again: cli.File?,          // where to save the list's unsettled lines
   registries: cli.File?,     // the registries to ask, best first (default: registries.json)
   deadline: Deadline = 10s,  // how long the whole search may take
-} where (chip is none) != (list is none), "give either CHIP or --list"
+}
+  where (chip is none) != (list is none), "give either CHIP or --list",
+    again is none or list is not none, "--again needs --list"
 
 Options is cli.Cli {
   chip as "CHIP"
   list as "--list FILE"
+  again as "--again FILE"
   registries as "-r --registries FILE"
   deadline as "-d --deadline TIME"
 }
@@ -85,7 +90,7 @@ pub fn main() -> u8 {
 
   options = cli.read<Options>("chipsearch") catch e { return cli.report(e) }
   if options.chip is some(number) { return search_chip(number, options.deadline) }
-  search_list(options.list?.path(), options.deadline)
+  search_list(options.list?.path(), options.again?.path(), options.deadline)
 }
 
 fn search_chip(number: Str, deadline: Duration) -> u8 {
@@ -141,10 +146,14 @@ fn search_chip(number: Str, deadline: Duration) -> u8 {
 }
 
 // The list is standard input if it has no path.
-fn search_list(list: Path?, deadline: Duration) -> u8 {
+fn search_list(list: Path?, again: Path?, deadline: Duration) -> u8 {
   registries = load_ranking() catch e { return io.report(bad_input, "chipsearch: {e}") }
   (ending, interrupt) = with Http = client.new_pool(quiet: true) {
-    sockets.until_signal(interrupts, time_to_stop, () => work_through(list, registries, deadline))
+    sockets.until_signal(
+      interrupts,
+      time_to_stop,
+      () => work_through(list, again, registries, deadline),
+    )
   }
 
   match (ending, interrupt) {
@@ -153,6 +162,8 @@ fn search_list(list: Path?, deadline: Duration) -> u8 {
     (:unreadable(e), none) => io.report(bad_input, "chipsearch: the list couldn't be read: {e}")
     (:unreported(e), none) =>
       io.report(output_lost, "chipsearch: the result couldn't be written: {e}")
+    (:unsaved(e), none) =>
+      io.report(output_lost, "chipsearch: the unsettled lines couldn't be saved: {e}")
     (:interrupted, none) => panic("only a signal cancels the report")
   }
 }
@@ -161,14 +172,27 @@ type ListEnding =
   | finished(exit_code: u8)
   | unreadable(io.Error)
   | unreported(io.Error)
+  | unsaved(io.Error)
   | interrupted
 
-fn work_through(list: Path?, registries: ranking.Ranking, deadline: Duration) -> ListEnding {
+fn work_through(
+  list: Path?,
+  again: Path?,
+  registries: ranking.Ranking,
+  deadline: Duration,
+) -> ListEnding {
   contents = (io.reader_or_stdin(list).read_all()) catch e { return :unreadable(e) }
   entries = batch.run(registries, intake.parse(contents), deadline) catch e {
     return match e {
       io.Error(error) => :unreported(error)
       batch.Interrupted(_) => :interrupted
+    }
+  }
+
+  // A save that's canceled may or may not have replaced the file, so it's too late to interrupt.
+  if again is some(file) {
+    tasks.uncanceled(forever, () => io.save(file, entry.unsettled_lines(entries))) catch e {
+      return :unsaved(e)
     }
   }
 
