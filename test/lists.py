@@ -1,0 +1,101 @@
+#!/usr/bin/env python3
+# Tests lists on the built program, with real sockets, pipes, files and signals.
+import json
+import os
+import pathlib
+import signal
+import subprocess
+import time
+
+from harness import PORT, Registries, Server, finish, serve
+
+HOLD = pathlib.Path("hold.txt")
+INTERRUPTED = "chipsearch: interrupted, so there's no result\n"
+asked = []
+
+
+# "even" lists the chips with even numbers, and "silent" never replies.
+class AnyChip(Registries):
+    def do_GET(self):
+        _, behavior, _, chip = self.path.split("/")
+        asked.append((behavior, int(chip)))
+        if behavior == "silent":
+            time.sleep(60)
+        else:
+            status = "no_record" if int(chip) % 2 else "registered"
+            body = json.dumps({"chip": chip, "status": status}).encode()
+            self.reply(body, len(body))
+
+
+class QuietServer(Server):
+    def handle_error(self, *_):  # A canceled call ends with a reset.
+        pass
+
+
+serve(QuietServer(("127.0.0.1", PORT), AnyChip))
+
+
+def list_of(count):
+    return "".join(f"{pet:015},Pet {pet}\n" for pet in range(1, count + 1))
+
+
+def start(behaviors, lines, deadline, source="hold.txt"):
+    asked.clear()
+    entries = [{"name": name, "url": f"http://127.0.0.1:{PORT}/{name}"} for name in behaviors]
+    pathlib.Path("registries.json").write_text(json.dumps(entries))
+    HOLD.write_text(lines)
+    return subprocess.Popen(
+        [os.environ["PROGRAM"], "--list", source, "--again", HOLD, "--deadline", deadline],
+        stdin=subprocess.PIPE,
+        stdout=subprocess.PIPE,
+        stderr=subprocess.PIPE,
+        text=True,
+    )
+
+
+# A silent registry gets the first eight calls and no more, and doesn't delay the other.
+code, stdout, stderr = finish(start(["silent", "even"], list_of(100), "1900ms"))
+assert (code, stderr) == (6, ""), (code, stderr)
+assert stdout.endswith("100: 0 match, 50 provisional, 0 unregistered, 50 inconclusive, 0 bad.\n")
+assert stdout.count("  silent: time ran out\n") == 8
+assert stdout.count("  silent: it couldn't be asked in time\n") == 92
+assert sorted(pet for name, pet in asked if name == "silent") == list(range(1, 9)), asked
+
+# An interrupt leaves the file alone, during the search or while the list is being read.
+process = start(["even", "silent"], f"{2:015}\n{1:015}\n{4:015}\n", "10m")
+assert os.read(process.stdout.fileno(), 4096).startswith(b"Line 1\nMATCH: ")
+process.send_signal(signal.SIGINT)
+assert finish(process) == (-signal.SIGINT, "", INTERRUPTED)
+assert HOLD.read_text().count("\n") == 3
+
+process = start(["even"], list_of(1), "10m", source="-")
+process.stdin.write("\n" * 1_000_000)  # This returns once the program is reading.
+process.stdin.flush()
+process.send_signal(signal.SIGINT)
+assert finish(process) == (-signal.SIGINT, "", INTERRUPTED)
+assert HOLD.read_text() == list_of(1)
+
+# So does a report whose reader has gone.
+process = start(["even"], list_of(2000), "10m")
+process.stdout.close()
+assert process.wait(20) == 1
+assert HOLD.read_text() == list_of(2000)
+
+# A reader that's slow, such as a pager, doesn't hold up the search.
+process = start(["even"], list_of(3000), "10m")
+give_up = time.monotonic() + 30
+while ("even", 3000) not in asked and time.monotonic() < give_up:
+    time.sleep(0.1)
+was_all_asked = ("even", 3000) in asked
+code, stdout, stderr = finish(process)
+assert was_all_asked and (code, stderr, HOLD.read_text()) == (0, "", ""), (code, stderr)
+*entries, total = stdout.split("\n\n")
+assert total.startswith("Total 3000: 1500 match, ") and len(entries) == 3000, total
+for pet, entry in enumerate(entries, 1):
+    word = "UNREGISTERED" if pet % 2 else "MATCH"
+    assert entry.startswith(f"Line {pet}: Pet {pet}\n{word}: ") and f"{pet:015}" in entry, entry
+
+# Far more animals than any shelter has.
+code, stdout, stderr = finish(start(["silent", "even"], list_of(50_000), "3s"))
+assert (code, stderr) == (6, "") and stdout.count("\n\n") == 50_000, (code, stderr)
+assert HOLD.read_text() == list_of(50_000)
