@@ -21,7 +21,7 @@ import ./verdict { Verdict }
 // A list exits with 0 if every entry is a match or unregistered, and otherwise with 6.
 data Options {
   chip: Text?,               // the number that the scanner shows
-  list: cli.FileOrDash?,     // in place of CHIP, lines of NUMBER or NUMBER,LABEL (- for stdin)
+  list: cli.FileOrDash?,     // in place of CHIP, lines of NUMBER or NUMBER,LABEL
   again: cli.File?,          // where to save the list's unsettled lines
   registries: cli.File?,     // the registries to ask, best first (default: registries.json)
   deadline: Deadline = 10s,  // how long the whole search may take
