@@ -25,8 +25,20 @@ fn Verdicts.record(edit self, chip: Chip, take verdict: Verdict) {
 
 fn Verdicts.get(self, chip: Chip) -> Verdict? { @by_chip.get(chip) }
 
+spec fn are_entries_for(entries: [Entry], lines: [Line]) -> Bool {
+  entries.size == lines.size and every at, line in lines {
+    entries[at].line == line and (entries[at].verdict is none) == (line.chip() is none)
+  }
+}
+
 // Returns the entries once the whole report is written. A failure cancels the remaining calls.
 pub fn run(registries: Ranking, lines: [Line], deadline: Duration) -> List<Entry> {
+  claim if succeeds {
+    are_entries_for(result, lines) and print_report returned (result)
+  }
+
+  claim never uses Stdout except [print_report]
+
   (entries, _) = with Results = Verdicts {} {
     tasks.all(() => print_report(lines), () => search_all(registries, lines, deadline))
   }
@@ -37,6 +49,10 @@ pub fn run(registries: Ranking, lines: [Line], deadline: Duration) -> List<Entry
 // Every chip has a task from the start, since a limit on those would let a slow registry delay the
 // calls to another. They all share one deadline, so a place that it frees can't go to another chip.
 fn search_all(registries: Ranking, lines: [Line], deadline: Duration) {
+  claim before Results.record(chip, verdict) {
+    search.run(registries, chip, deadline) returned (verdict)
+  }
+
   tasks.limit_waits(deadline, () => {
     chips = intake.distinct_chips(lines)
     with Traffic = Gates.new(registries.size, chips.size) {
@@ -48,17 +64,35 @@ fn search_all(registries: Ranking, lines: [Line], deadline: Duration) {
   })
 }
 
+spec fn has_own_verdict(shown: Entry) -> Bool {
+  if shown.line.chip() is some(chip) { Results.get(chip) returned (shown.verdict) }
+}
+
 fn print_report(lines: [Line]) -> List<Entry> {
+  claim if succeeds { are_entries_for(result, lines) }
+  claim if succeeds {
+    io.printed() == result.flat_map(shown => shown.text().bytes) + entry.total(result).bytes
+  }
+
+  // The harm: no line is given the verdict that was left for another chip.
+  claim if succeeds {
+    every shown in result { has_own_verdict(shown) }
+  }
+
   var entries = List<Entry>(), first_lines = Map<Chip, Int>()
-  for line in lines {
+  for at, line in lines {
+    invariant are_entries_for(entries, lines[..at])
+    invariant io.printed() == entries.flat_map(shown => shown.text().bytes)
+    invariant every shown in entries { has_own_verdict(shown) }
+
     var same_as: Int? = none
     if line.chip() is some(chip) {
       same_as = first_lines.get(chip)
       if same_as is none { first_lines[chip] = line.number }
     }
 
-    next = wait_for_entry(line)
-    print(next.text(same_as))
+    next = wait_for_entry(line, same_as)
+    print(next.text())
     entries.push(next)
   }
 
@@ -66,10 +100,11 @@ fn print_report(lines: [Line]) -> List<Entry> {
   entries
 }
 
-fn wait_for_entry(line: Line) -> Entry {
+fn wait_for_entry(line: Line, same_as: Int?) -> Entry {
   chip = line.chip() else return Entry { line, verdict: none }
-  if not recorded.wait_until(() => Results.get(chip) is not none) { fail Interrupted {} }
-  Entry { line, verdict: Results.get(chip) }
+  _ = recorded.wait_until(() => Results.get(chip) is not none)
+  verdict = Results.get(chip) else fail Interrupted {}
+  Entry { line, verdict, same_as }
 }
 
 // The verdict of an interrupted search would blame registries that weren't given their time.

@@ -3,8 +3,11 @@ import ./intake { Line }
 import ./report { printable }
 import ./verdict { Verdict }
 
-// A line has a verdict unless its number is bad.
-pub data Entry { line: Line, verdict: Verdict? }
+pub data Entry {
+  line: Line,
+  verdict: Verdict?,     // none for a bad number
+  same_as: Int? = none,  // the first line that has this chip, if that's an earlier one
+}
 
 table Kind     | is_settled: Bool {
   confirmed    | true
@@ -24,8 +27,14 @@ table kind_of(verdict: Verdict?) -> Kind {
 
 fn Entry.is_settled(self) -> Bool { kind_of(@verdict).is_settled }
 
-// `same_as` is the first line that has this chip, if that's an earlier one.
-pub fn Entry.text(self, same_as: Int?) -> Text { heading(@line, same_as) + @body() + "\n" }
+pub fn Entry.text(self) -> Text {
+  // It has just the report that its own chip would have alone.
+  claim if @verdict is some(verdict) and @line.chip() is some(chip) {
+    result.bytes == heading(@line, @same_as).bytes + report.text(verdict, chip).bytes + ['\n']
+  }
+
+  heading(@line, @same_as) + @body() + "\n"
+}
 
 fn heading(line: Line, same_as: Int?) -> Text {
   var text = "Line {line.number}"
@@ -50,12 +59,22 @@ fn count(entries: [Entry], kind: Kind) -> Int {
   entries.count(entry => kind_of(entry.verdict) == kind)
 }
 
+spec fn needs_asking_again(entry: Entry) -> Bool {
+  entry.verdict is not some(:confirmed(_) | :unregistered)
+}
+
 pub fn exit_code(entries: [Entry]) -> u8 {
+  claim result == if any entry in entries { needs_asking_again(entry) } { 6 } else { 0 }
+
   if entries.all(entry => entry.is_settled()) { 0 } else { 6 }
 }
 
 // The list to ask about again.
 pub fn unsettled_lines(entries: [Entry]) -> List<u8> {
+  claim result == entries
+    .filter(entry => needs_asking_again(entry))
+    .flat_map(entry => entry.line.written + ['\n'])
+
   var list = List<u8>()
   for entry in entries {
     if not entry.is_settled() { list += entry.line.written + ['\n'] }

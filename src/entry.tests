@@ -8,13 +8,13 @@ test "a heading has the label if there is one, and names a repeated chip's first
   (label, shown) = each(("", ""), (", ", ""), (", Tabby, grey ", ": Tabby, grey"))
   entry = on_line_3("012*345*678{label}", Verdict.unregistered)
   body = "UNREGISTERED: every registry says it has no record of chip 012345678.\n"
-  expect entry.text(none) == "Line 3{shown}\n{body}\n"
-  expect entry.text(1) == "Line 3{shown} (same chip as line 1)\n{body}\n"
+  expect entry.text() == "Line 3{shown}\n{body}\n"
+  expect Entry { ..entry, same_as: 1 }.text() == "Line 3{shown} (same chip as line 1)\n{body}\n"
 }
 
 test "a bad number or a label can't add a line or control the terminal" {
   entry = on_line_3(concat([" 1\u{1b}[2J", [0xff], " ,Zoë\rMATCH", [0xc3]]), none)
-  expect entry.text(none) == "Line 3: Zoë�MATCH�\nBAD NUMBER: \"1�[2J�\" wasn't searched.\n\n"
+  expect entry.text() == "Line 3: Zoë�MATCH�\nBAD NUMBER: \"1�[2J�\" wasn't searched.\n\n"
 }
 
 const best = Match { registry: "City", record: Record {} }

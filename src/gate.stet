@@ -15,6 +15,7 @@ pub type Gate {
   turns: tasks.Notify,
   closing: tasks.Notify,  // woken by a Retry-After that passes the deadline
 }
+  claim @open_calls <= 8 and (@next is none or @open_calls < 8)
 
 // A gate for each registry, in rank order.
 pub type Gates { by_rank: List<Gate> }

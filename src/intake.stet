@@ -7,6 +7,22 @@ pub data Line { number: Int, written: List<u8> }
 const byte_order_mark = "\u{feff}"
 
 pub fn parse(list: [u8]) -> List<Line> {
+  spec rows = (list.strip_prefix(byte_order_mark) else list).lines()
+
+  // Each line is the row that its number says, and they're in order, so none is there twice.
+  claim every line in result {
+    1 <= line.number <= rows.size
+      and line.written == rows[line.number - 1].trim_end_chars("\r")
+      and not is_blank(line.written)
+  }
+
+  claim every at in 1..result.size { result[at - 1].number < result[at].number }
+
+  // The harm: no animal is left out.
+  claim every index, row in rows {
+    is_blank(row.trim_end_chars("\r")) or any line in result { line.number == index + 1 }
+  }
+
   var lines = List<Line>()
   for index, row in (list.strip_prefix(byte_order_mark) else list).lines() {
     written = row.trim_end_chars("\r")
@@ -28,6 +44,14 @@ pub fn Line.chip(self) -> Chip? { chip.parse(@scanned()) }
 
 // Each chip once, in the order of their first lines.
 pub fn distinct_chips(lines: [Line]) -> List<Chip> {
+  claim every line in lines {
+    if line.chip() is some(given) { result.has(given) }
+  }
+
+  claim every at in 0..result.size {
+    every earlier in 0..at { result[earlier] != result[at] }
+  }
+
   Set.of(lines.filter_map(line => line.chip())).keys()
 }
 

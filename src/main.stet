@@ -74,6 +74,15 @@ pub fn main() -> u8 {
     }
   }
 
+  claim before search_list(list, again, deadline) {
+    any cli.read<Options>(_, _, _, _, _) returned given {
+      given.chip is none
+        and given.list?.path() == list
+        and given.again?.path() == again
+        and given.deadline == deadline
+    }
+  }
+
   // It asks all the registries in the user's file, in that order.
   claim before search.run(searched, _, _) {
     any settings.read_json<List<ranking.Entry>>(_, _) returned entries {
@@ -147,6 +156,11 @@ fn search_chip(number: Str, deadline: Duration) -> u8 {
 
 // The list is standard input if it has no path.
 fn search_list(list: Path?, again: Path?, deadline: Duration) -> u8 {
+  claim result is not 3 | 4 | 5
+  claim if result is 0 | 6 {
+    work_through(list, again, _, deadline) returned :finished(result)
+  }
+
   registries = load_ranking() catch e { return io.report(bad_input, "chipsearch: {e}") }
   (ending, interrupt) = with Http = client.new_pool(quiet: true) {
     sockets.until_signal(
@@ -181,6 +195,25 @@ fn work_through(
   registries: ranking.Ranking,
   deadline: Duration,
 ) -> ListEnding {
+  // The lines that are searched are those that were read, and the exit code is their entries'.
+  claim batch.run.calls.size <= 1
+  claim before batch.run(_, lines, allowed) {
+    allowed == deadline
+      and any io.Reader.read_all(_, _) returned contents { lines == intake.parse(contents) }
+  }
+
+  claim if result is :finished(exit_code) {
+    any batch.run(_, _, _) returned entries { exit_code == entry.exit_code(entries) }
+  }
+
+  // Nothing is saved until the whole report is written, and then just its unsettled lines are.
+  claim if result is :finished(_) and again is not none { io.save returned _ }
+  claim never uses files except [files.read, io.save]
+  claim before io.save(file, saved, _) {
+    again == file
+      and any batch.run(_, _, _) returned entries { saved == entry.unsettled_lines(entries) }
+  }
+
   contents = (io.reader_or_stdin(list).read_all()) catch e { return :unreadable(e) }
   entries = batch.run(registries, intake.parse(contents), deadline) catch e {
     return match e {
