@@ -84,3 +84,6 @@
   and the exit code is the list's.
 - `--again` can't be `-`, the file of registries or a folder that holds that file. Those exit with 2
   before any call. For the last two, the message is that the file of registries can't be read.
+- If the disk fails once the `--again` file has been replaced, the old one is put back, so it has to
+  be readable. If the disk won't take that either, the new one stays, whole. The exit code is still
+  1, and a message says that the file may have been replaced.

@@ -283,6 +283,37 @@ test "whatever fails, the list is replaced whole or not at all" {
   })
 }
 
+test "whichever read, write or sync fails, the file changes only if the run finishes" {
+  (again, before): (Text, Text?) = each(("hold.txt", "12\n\n"), ("new.txt", none))
+  with_list(both, "12\n\n", () => {
+    // A program that's killed has no exit code to check.
+    ended =
+      simulate(except: [:crash, :power_loss], () => run_command("--list hold.txt --again {again}"))
+    if ended.exit_code == 6 {
+      expect read_file(again) == "12\n" and ended.stdout.ends_with(" 1 bad.\n")
+    } else if ended.stderr.contains("may have been replaced")
+        or (ended.exit_code == 1 and ended.stderr == "") {
+      // The save failed, and so did putting the old file back, or else the message was lost.
+      expect ended.exit_code == 1 and (read_file(again) == before or read_file(again) == "12\n")
+    } else {
+      expect read_file(again) == before
+      expect ended.exit_code
+        == if ended.stderr.contains(" be read: ") or ended.stderr == "" { 2 } else { 1 }
+    }
+  })
+}
+
+test "if just the last sync fails, the old file is put back" {
+  (again, before): (Text, Text?) = each(("hold.txt", "12\n\n"), ("new.txt", none))
+  with_list(both, "12\n\n", () => {
+    ended = simulate(
+      replay: "error(Disk.sync_yielding, 2, failed(other))",
+      () => run_command("--list hold.txt --again {again}"),
+    )
+    expect ended.exit_code == 1 and read_file(again) == before
+  })
+}
+
 // ## Sharing a registry
 
 const not_asked = "it couldn't be asked in time"

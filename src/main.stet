@@ -207,9 +207,9 @@ fn work_through(
   }
 
   // Nothing is saved until the whole report is written, and then just its unsettled lines are.
-  claim if result is :finished(_) and again is not none { io.save returned _ }
-  claim never uses files except [files.read, io.save]
-  claim before io.save(file, saved, _) {
+  claim if result is :finished(_) and again is not none { save_or_restore returned _ }
+  claim never uses files except [files.read, save_or_restore]
+  claim before save_or_restore(file, saved) {
     again == file
       and any batch.run(_, _, _) returned entries { saved == entry.unsettled_lines(entries) }
   }
@@ -224,12 +224,45 @@ fn work_through(
 
   // A save that's canceled may or may not have replaced the file, so it's too late to interrupt.
   if again is some(file) {
-    tasks.uncanceled(forever, () => io.save(file, entry.unsettled_lines(entries))) catch e {
+    tasks.uncanceled(forever, () => save_or_restore(file, entry.unsettled_lines(entries))) catch e {
       return :unsaved(e)
     }
   }
 
   :finished(entry.exit_code(entries))
+}
+
+// A save can fail at its last sync, when it has already replaced the file.
+fn save_or_restore(file: Path, contents: [u8]) {
+  claim never uses files except [files.read, io.save, io.remove]
+  claim if succeeds {
+    io.save(file, contents) returned _ and io.save.calls.size == 1 and io.remove never called
+  }
+
+  // The harm: it only ever puts back what was there.
+  claim before io.remove(removed, _) { removed == file and io.stat(file) returned none }
+  claim before io.save(path, saved, _) {
+    path == file
+      and (saved == contents
+        or any io.read(source, _) returned held { source == file and saved == held })
+  }
+
+  stat = io.stat(file)
+  if stat is some(found) and found.kind is not :file { return io.save(file, contents) }
+
+  previous = if stat is none { none } else { io.read(file) }
+  io.save(file, contents) catch e {
+    restore(file, contents, previous) catch _ {
+      fail io.Error { ..e, path: "{e.path} (which may have been replaced)" }
+    }
+
+    fail e
+  }
+}
+
+fn restore(file: Path, unwanted: [u8], previous: List<u8>?) {
+  if not io.exists(file) or io.read(file) != unwanted or previous == unwanted { return }
+  if previous is some(held) { io.save(file, held) } else { io.remove(file) }
 }
 
 fn end_by(signal: unix.SignalKind) -> u8 {
