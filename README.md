@@ -29,6 +29,27 @@ the result. Ctrl-C cancels every call, and gives no result.
 `--help` exits with 0, as a match does. So a script that could pass `-h` as the chip number has to
 check that the output begins with MATCH.
 
+### A whole list
+Put an animal on each line of a file, with its number and, if you like, a comma and a label:
+
+    985 112 345 678 901, Kennel 4
+    012*345*678
+
+Then give that in place of the number, or `-` for standard input:
+
+    out/chipsearch --list hold.txt --again hold.txt
+
+Each line gets a heading and its chip's report, in order and as soon as that's certain, and the last
+line is a total. A bad number is reported and doesn't stop the others. MATCH and UNREGISTERED
+entries are settled. The exit code is 0 if all are, and otherwise 6.
+
+`--again FILE` replaces FILE with the unsettled lines, to be tomorrow's list. FILE is left as it was
+after Ctrl-C, or if it or the report can't be written, which exits with 1.
+
+One deadline covers the whole list, and a registry gets 8 calls at a time, apart from backups. If
+one that's working `couldn't be asked in time`, give the list a longer `--deadline`. With two
+registries, each chip takes about 13 KB of memory.
+
 ## The registries' interface
 A registry answers `GET URL/chips/NUMBER` with status 200 and one of these:
 
@@ -52,8 +73,8 @@ its Age. A reply with no Age is taken as new, so a cache that hides its age can'
 - **What's searched.** The search is for the chip number that was given, with no digit lost, added
   or changed. A number is accepted exactly when it has one of the three forms. Every entry read from
   the list of registries is searched, in its order, under its own name and at its own address.
-- **Exit codes.** The command returns 0, 3, 4 or 5 only if its one search had that verdict, wasn't
-  interrupted, and had its report written. (`--help` also exits with 0.)
+- **Exit codes.** Given one chip, the command returns 0, 3, 4 or 5 only if its one search had that
+  verdict, wasn't interrupted, and had its report written. (`--help` also exits with 0.)
 - **Unregistered** needs a whole 200 reply from every registry that reads as "no record" for this
   chip. If any reply that came in reads as listing the chip, the result has a match.
 - **A reply is about this chip** exactly when its number differs in no more than the case of a to f.
@@ -67,6 +88,13 @@ its Age. A reply with no Age is taken as new, so a cache that hides its age can'
 - **The report** begins with its verdict's heading, and has a line for each registry named.
 - **The rule for stopping** waits for a registry exactly when no match has been found above it, and
   stopping by that rule can't change the verdict.
+- **No animal in a list is lost.** A finished report has one entry for each line that isn't blank,
+  in order, and then the total.
+- **A list's verdicts** each come from the search above, and are filed under the chip that was
+  searched. Each line's is looked up by its own chip, and worded as it would be alone.
+- **A list's exit code** is 0 or 6 only if the whole report was written and any `--again` file was
+  saved. It's then 0 exactly when every entry is settled.
+- **What's saved** is exactly the unsettled lines, in order, and only after the whole report.
 
 ### Where the proofs stop
 - They start from what the libraries make of the command line, the list's JSON and URLs, and each
@@ -78,14 +106,21 @@ its Age. A reply with no Age is taken as new, so a cache that hides its age can'
 - They say what a result means, and not that there will be one. That a good list is accepted, and
   that a registry is given its time to reply, are only tested.
 - They say nothing about time. That the search stops when the rule says to is only tested.
+- In a list, telling which lines are blank, and splitting one into its number and label, are only
+  tested. So is the table that holds the verdicts between the searches and the report.
 
 ## What's only tested
 The deadline, retries (including those after an old "no record"), backup calls, Retry-After,
 canceling, which signals interrupt and how soon, the rest of the report's words (including how a
 match is printed), exit codes 1 and 2, refusing a list for a bad or repeated URL, and HTTPS.
 
+For a list, there are also the headings, the total's counts, searching a repeated chip once, the
+order and number of calls to a registry, sharing a Retry-After, interrupts, and leaving the
+`--again` file as it was when a save fails.
+
 The tests run the whole command against fake registries, with simulated faults, with generated mixes
-of overlapping calls, and against a plain model. test/run.py runs it over real sockets.
+of overlapping calls, and against a plain model. A generated list's entries are compared with its
+chips' reports alone. test/run.py and test/lists.py run it over real sockets.
 test/https.py runs it over HTTPS, with good and bad certificates, and needs the openssl command. It
 brings its own certificate authority, so the system's isn't tested. Nor is a name lookup that
 stalls.
