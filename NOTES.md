@@ -1,11 +1,10 @@
 # Notes
 
 ## Open questions about the spec
-- **Is a tab in a list a space?** It's taken not to be, as in a detail, while a no-break space is.
-  So a line of tabs is a BAD NUMBER, and a tab beside a label is shown as U+FFFD. One beside a good
-  number does no harm.
-- **Who gets a registry's free place, a retry or a first call?** They take it by turns, so that
-  neither a long list nor a few failing chips can keep the other kind waiting until the deadline.
+- **Does a skipped registry still count toward the result?** It's taken to count, as a missing
+  answer, since rules 1 to 3 would break if `--skip` left it out of the result too. So a run with
+  `--skip` never says UNREGISTERED, and a match below a skipped registry is provisional. In a list,
+  those lines are unsettled, and `--again` saves them.
 
 ## Rules that must always hold
 1. A chip is called unregistered only when every registry has clearly said that it has no record of
@@ -27,6 +26,7 @@
 9. No animal is lost or mixed up: a finished run gives each line of a list one entry, for its own
    chip, and saves exactly the unsettled lines.
 10. Each chip in a list gets its result by the same rules as a chip searched alone.
+11. A skipped registry is never called or waited for, and every other one is asked as before.
 
 ## Other rules
 - A chip number has 15 digits, 9 digits or 10 hexadecimal characters. No other form is accepted,
@@ -66,15 +66,19 @@
   isn't, so a detail that has one is given.
 - If a reply names a detail twice, each value that's given is shown, with `; ` between them.
 - Bytes that aren't UTF-8 are read as U+FFFD in a match. They make a "no record" a missing answer.
-- A provisional match waits for every registry above it, even after one of them has failed, and
-  names only those above it.
+- A provisional match waits for every registry above it that's asked, even after one of them has
+  failed or been skipped, and names only those above it.
 - An interrupted search gives no result, even if it had found a match.
 - SIGTERM and SIGHUP act as Ctrl-C does. The program then ends by the signal that it received.
 - Control characters in a registry's text are shown as U+FFFD.
 - A Retry-After holds back the other chips in a list whatever reply it came with, even a clear one.
   Calls that are already open go on.
+- Retries and first calls take a registry's free places by turns, so that neither a long list nor a
+  few failing chips can keep the other kind waiting until the deadline.
 - A call's 2 s before a backup start when it's made, and not while it waits its turn. If a retry
   never gets its turn, the reason given is the failure before it.
+- In a list, a tab isn't a space, while a no-break space is. So a line of tabs is a BAD NUMBER, and
+  a tab beside a label is shown as U+FFFD. One beside a good number does no harm.
 - All the carriage returns at the end of a list's line belong to its ending, even on a last line
   with no line feed. A byte-order mark anywhere but at the start of the list is ordinary text.
 - Each line of a repeated chip is counted in the total, and saved if it's unsettled. Bad numbers are
@@ -87,3 +91,7 @@
 - If the disk fails once the `--again` file has been replaced, the old one is put back, so it has to
   be readable. If the disk won't take that either, the new one stays, whole. The exit code is still
   1, and a message says that the file may have been replaced.
+- The reason given for a skipped registry is `it was skipped`.
+- The names given to `--skip` are checked after the file of registries and before a list is read, so
+  even an empty list is refused for them. Only the first unknown name is shown.
+- A registry whose name looks like an option is skipped with `--skip=NAME`.
