@@ -1,4 +1,5 @@
-// chipsearch [--registries FILE] [--deadline TIME] (CHIP | --list FILE [--again FILE])
+// chipsearch [--registries FILE] [--skip NAME]... [--deadline TIME]
+//   (CHIP | --list FILE [--again FILE])
 import cli
 import client
 import io
@@ -24,6 +25,7 @@ data Options {
   list: cli.FileOrDash?,     // in place of CHIP, lines of NUMBER or NUMBER,LABEL
   again: cli.File?,          // where to save the list's unsettled lines
   registries: cli.File?,     // the registries to ask, best first (default: registries.json)
+  skip: List<Text>,          // a registry not to ask, whose answer then counts as missing
   deadline: Deadline = 10s,  // how long the whole search may take
 }
   where (chip is none) != (list is none), "give either CHIP or --list",
@@ -34,6 +36,7 @@ Options is cli.Cli {
   list as "--list FILE"
   again as "--again FILE"
   registries as "-r --registries FILE"
+  skip as "--skip NAME"
   deadline as "-d --deadline TIME"
 }
 
@@ -49,13 +52,13 @@ const time_to_stop = 2s
 
 const default_file: Path = "registries.json"
 
-fn load_ranking() -> ranking.Ranking {
+fn load_ranking(skipped: [Text]) -> ranking.Ranking {
   entries = settings.load(() => {
     file = cli.given<Options>().registries?.path() else default_file
     settings.read_json<List<ranking.Entry>>(file)
   })
 
-  ranking.from_entries(entries)
+  ranking.from_entries(entries, skipped)
 }
 
 pub fn main() -> u8 {
@@ -68,17 +71,18 @@ pub fn main() -> u8 {
 
   claim never uses search.run except [search_chip, search_list]
   claim never uses Stdout except [search_chip, search_list, cli.read, cli.report]
-  claim before search_chip(number, deadline) {
+  claim before search_chip(number, skipped, deadline) {
     any cli.read<Options>(_, _, _, _, _) returned given {
-      given.chip == number and given.deadline == deadline
+      given.chip == number and given.skip == skipped and given.deadline == deadline
     }
   }
 
-  claim before search_list(list, again, deadline) {
+  claim before search_list(list, again, skipped, deadline) {
     any cli.read<Options>(_, _, _, _, _) returned given {
       given.chip is none
         and given.list?.path() == list
         and given.again?.path() == again
+        and given.skip == skipped
         and given.deadline == deadline
     }
   }
@@ -98,11 +102,11 @@ pub fn main() -> u8 {
   }
 
   options = cli.read<Options>("chipsearch") catch e { return cli.report(e) }
-  if options.chip is some(number) { return search_chip(number, options.deadline) }
-  search_list(options.list?.path(), options.again?.path(), options.deadline)
+  if options.chip is some(number) { return search_chip(number, options.skip, options.deadline) }
+  search_list(options.list?.path(), options.again?.path(), options.skip, options.deadline)
 }
 
-fn search_chip(number: Str, deadline: Duration) -> u8 {
+fn search_chip(number: Str, skipped: [Text], deadline: Duration) -> u8 {
   // Each of these exit codes means its own verdict, from the one search that's made.
   claim search.run.calls.size <= 1
   claim if result == 0 { search.run returned :confirmed(_) }
@@ -133,7 +137,7 @@ fn search_chip(number: Str, deadline: Duration) -> u8 {
     bad_input,
     "chipsearch: a chip number has 15 digits, 9 digits or 10 hexadecimal characters",
   )
-  registries = load_ranking() catch e { return io.report(bad_input, "chipsearch: {e}") }
+  registries = load_ranking(skipped) catch e { return io.report(bad_input, "chipsearch: {e}") }
 
   // The report says why each call failed, so the client needn't log it too.
   (verdict, interrupt) = with Http = client.new_pool(quiet: true) {
@@ -155,13 +159,13 @@ fn search_chip(number: Str, deadline: Duration) -> u8 {
 }
 
 // The list is standard input if it has no path.
-fn search_list(list: Path?, again: Path?, deadline: Duration) -> u8 {
+fn search_list(list: Path?, again: Path?, skipped: [Text], deadline: Duration) -> u8 {
   claim result is not 3 | 4 | 5
   claim if result is 0 | 6 {
     work_through(list, again, _, deadline) returned :finished(result)
   }
 
-  registries = load_ranking() catch e { return io.report(bad_input, "chipsearch: {e}") }
+  registries = load_ranking(skipped) catch e { return io.report(bad_input, "chipsearch: {e}") }
   (ending, interrupt) = with Http = client.new_pool(quiet: true) {
     sockets.until_signal(
       interrupts,

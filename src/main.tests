@@ -528,6 +528,85 @@ test "a match's blank detail is shown as not given" {
   })
 }
 
+// ## Skipping a registry
+
+fn skipped(name: Str) -> Text { "  {name}: it was skipped\n" }
+
+test "a registry that's skipped below a match gets no call, and the others get theirs" {
+  with_chip_listed_at(["first"], () => {
+    set_peer("first", :slow(100ms))
+    since = checkpoint()
+    expect search_taking(100ms, "--skip second") == confirmed("first")
+    expect since.outgoing_calls("GET").map(call => call.peer).sorted() == ["first", "third"]
+  })
+}
+
+test "a skipped registry isn't waited for, and never clears a chip or confirms a lower match" {
+  (holders, expected): (List<Text>, CommandResult) = each(
+    (["first"], inconclusive(skipped("first"))),
+    (["first", "second", "third"], provisional("second", skipped("first"))),
+  )
+  with_chip_listed_at(holders, () => {
+    set_peer("first", :stall, optional: true)
+    since = checkpoint()
+    expect search_taking(0s, each("--skip first", "--skip first --skip first")) == expected
+    expect not since.outgoing_calls("GET").any(call => call.peer == "first")
+  })
+}
+
+test "the others are retried and backed up as usual" {
+  with_first_replying([unavailable, silence(), listing("first")], () => {
+    since = checkpoint()
+    expect run_command("{number} --skip third --skip second") == confirmed("first")
+    expect call_seconds() == [0, 0, 2] and since.outgoing_calls("GET").size == 3
+  })
+}
+
+test "a name to skip is matched just as it's written" {
+  (name, lookalike, option) = each(
+    ("City", "city", "--skip City"),
+    ("Pets, Inc.", "Pets", "--skip 'Pets, Inc.'"),
+    (" Zoë ", "Zoë", "--skip ' Zoë '"),
+    ("-x", "x", "--skip=-x"),
+  )
+  with_chip_listed_at([], () => {
+    entries = [entry(lookalike, peer_address("first")), entry(name, peer_address("second"))]
+    expect search_with(entries, option) == inconclusive(skipped(name))
+  })
+}
+
+test "nobody is asked if a name to skip is unknown, or if all are skipped" {
+  (options, message) = each(
+    ("--skip Second", `--skip: no registry is named "Second"`),
+    ("--skip first --skip sec", `--skip: no registry is named "sec"`),
+    ("--skip first,second", `--skip: no registry is named "first,second"`),
+    ("--skip 'first '", `--skip: no registry is named "first "`),
+    ("--skip ''", `--skip: no registry is named ""`),
+    ("--skip third --skip first --skip second", "--skip leaves no registry to ask"),
+  )
+  with_chip_listed_at([], () => {
+    since = checkpoint()
+    expect run_command("{options} {number}") == refused(message)
+    expect since.outgoing_calls("GET").is_empty()
+  })
+}
+
+test "a skipped registry's entry is still checked" {
+  with_chip_listed_at([], () => {
+    good = entry("National", peer_address("first"))
+    since = checkpoint()
+    expect search_with([good, entry("City", "ftp://127.0.0.1:1/b")], "--skip City")
+      == refused("the url of City isn't a usable http or https address")
+    expect search_with([good, entry("City", peer_address("first"))], "--skip City")
+      == refused("National and City have the same url")
+    expect since.outgoing_calls("GET").is_empty()
+  })
+}
+
+test "the help describes --skip" {
+  with_chip_listed_at([], () => { expect run_command("--help").stdout.contains("--skip NAME") })
+}
+
 // ## Interrupts
 
 test "an interrupt stops calls and retries at once, and gives no result" {
@@ -702,9 +781,9 @@ test "nobody is asked about a mistyped chip, or with no time to answer" {
   })
 }
 
-fn search_with(entries: [Text]) -> CommandResult {
+fn search_with(entries: [Text], options: Str = "") -> CommandResult {
   write_file("other.json", "[{entries.join(",")}]")
-  run_command("{number} --registries other.json")
+  run_command("{number} --registries other.json {options}")
 }
 
 test "the file's order is the ranking" {

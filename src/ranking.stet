@@ -1,4 +1,4 @@
-// Reads the user's list of registries.
+// Reads the user's list of registries, and marks those that this run skips.
 import json { Json }
 import settings
 import system
@@ -37,7 +37,7 @@ pub spec fn follows(registries: [Registry], entries: [Entry]) -> Bool {
   }
 }
 
-pub fn from_entries(entries: [Entry]) -> Ranking {
+pub fn from_entries(entries: [Entry], skipped: [Text]) -> Ranking {
   claim if succeeds { follows(result, entries) }
 
   // A name in a result means one registry.
@@ -65,9 +65,20 @@ pub fn from_entries(entries: [Entry]) -> Ranking {
     }
 
     names_by_url[plain_url] = entry.name
-    registries.push(Registry { name: entry.name, site })
+    registries.push(Registry { name: entry.name, site, is_skipped: skipped.has(entry.name) })
   }
 
   if registries.is_empty() { fail Invalid { problem: "no registries are listed" } }
+
+  for name in skipped {
+    if not entries.any(entry => entry.name == name) {
+      fail Invalid { problem: "--skip: no registry is named \"{name}\"" }
+    }
+  }
+
+  if registries.all(registry => registry.is_skipped) {
+    fail Invalid { problem: "--skip leaves no registry to ask" }
+  }
+
   registries
 }

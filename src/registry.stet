@@ -9,7 +9,7 @@ import ./pace { Pace }
 import ./reply
 import ./verdict { Answer }
 
-pub data Registry { name: Text, site: web.Site }
+pub data Registry { name: Text, site: web.Site, is_skipped: Bool = false }
 
 const first_retry_delay = 100ms
 const max_retry_delay = 1s
@@ -31,6 +31,9 @@ pub fn Registry.ask(self, chip: Chip, ticket: Ticket) -> Answer {
     (if reply.lists(sent, chip) { result is :found(_) })
       and (if reply.gives(sent, chip, :no_record) { result is not :missing(_) })
   }
+
+  // It may still list the chip, so it keeps its rank and leaves a gap.
+  if @is_skipped { return :missing("it was skipped") }
 
   // A stalled connection looks just like a slow registry. Hanging up would lose the slow registry's
   // answer, and waiting would never retry the stall, so the call stays open while others are made.
