@@ -195,7 +195,8 @@ test "nobody is asked unless there's just one chip or one list that can be read"
 }
 
 fn refuse_connections(ranking: [Text]) {
-  write_file("registries.json", ranking_file(ranking, name => "http://127.0.0.1:1/{name}"))
+  file = ranking_file(ranking, name => "http://127.0.0.1:1/{name.percent_encode()}")
+  write_file("registries.json", file)
 }
 
 fn unreachable(chip: Str, ranking: [Text]) -> Text {
@@ -441,6 +442,77 @@ test "a Retry-After on any reply holds back other chips' backups, but not anothe
   with_list(both, list_of(20), () => {
     _ = search_taking(3s)
     expect Peers.calls.count(call => call.at < Peers.calls[0].at + 3s) == 20 + 8
+  })
+}
+
+// ## Skipping a registry
+
+const all_three: List<Text> = ["National", "City", "County"]
+
+test "matches above the skipped registries are settled" {
+  Peers.usual["National"] = listed
+  with_list(all_three, list_of(20), () => {
+    expect search_taking(0s, "--skip County --skip City --again again.txt") == CommandResult {
+      stdout: joined(1, 20, pet => confirmed(pet, "National"))
+        + "Total 20: 20 match, 0 provisional, 0 unregistered, 0 inconclusive, 0 bad.\n",
+    }
+
+    expect calls_to("National").size == 20 and Peers.calls.size == 20
+    expect read_file("again.txt") == ""
+  })
+}
+
+test "no chip waits for a skipped registry, and those that needed its answer are saved" {
+  Peers.usual["National"] = silence
+  Peers.usual["City"] = not_listed.after(100ms)
+  for pet in 1..=10 { script("City", pet, [listed.after(100ms)]) }
+  with_list(both, list_of(40), () => {
+    registries = read_file("registries.json")
+    expect search_taking(500ms, "--skip National --again again.txt") == CommandResult {
+      exit_code: 6,
+      stdout: joined(1, 10, pet => provisional(pet, "it was skipped"))
+        + joined(11, 40, pet => inconclusive(pet, "it was skipped"))
+        + "Total 40: 0 match, 10 provisional, 0 unregistered, 30 inconclusive, 0 bad.\n",
+    }
+
+    expect calls_to("City").size == 40 and Peers.calls.size == 40
+    expect most_open_at_once(Peers.calls) == 8
+    expect read_file("again.txt") == list_of(40) and read_file("registries.json") == registries
+  })
+}
+
+const one_bad_line = "\n98511234567890,Kennel 5\n"
+
+test "a --skip that's refused leaves the --again file as it was" {
+  (options, message) = each(
+    ("--skip Pets", `--skip: no registry is named "Pets"`),
+    ("--skip National --skip 'Pets, Inc.'", "--skip leaves no registry to ask"),
+  )
+  list: Text = each(one_bad_line, list_of(1), "")
+  (again, before): (Text, Text?) = each(("hold.txt", list), ("new.txt", none))
+  with_list([], list, () => {
+    refuse_connections(["National", "Pets, Inc."])
+    expect run_command("{options} --list hold.txt --again {again}")
+      == CommandResult { exit_code: 2, stderr: "chipsearch: {message}\n" }
+    expect read_file(again) == before
+  })
+}
+
+test "naming one of two registries twice doesn't skip them all" {
+  with_list([], one_bad_line, () => {
+    refuse_connections(["National", "Pets, Inc."])
+    expect run_command("--skip 'Pets, Inc.' --skip 'Pets, Inc.' --list hold.txt") == CommandResult {
+      exit_code: 6,
+      stdout: "Line 2: Kennel 5\nBAD NUMBER: \"98511234567890\" wasn't searched.\n\n"
+        + "Total 1: 0 match, 0 provisional, 0 unregistered, 0 inconclusive, 1 bad.\n",
+    }
+  })
+}
+
+test "an empty list is settled, whichever registries are skipped" {
+  with_list(all_three, "", () => {
+    stdout = "Total 0: 0 match, 0 provisional, 0 unregistered, 0 inconclusive, 0 bad.\n"
+    expect run_command("--skip National --skip County --list -") == CommandResult { stdout }
   })
 }
 

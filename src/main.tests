@@ -637,10 +637,15 @@ data Script { says: Says, seconds: Delay }
 type Delay = Int where 0 <= it <= 5
 
 // What the spec asks for, and when: it goes down the ranking, waiting for each registry in turn.
-fn model(scripts: [Script]) -> (CommandResult, Duration) {
+fn model(scripts: [Script], skips: [Text] = []) -> (CommandResult, Duration) {
   var waited = 0s, gaps = ""
   for rank, script in scripts {
     name = names[rank]
+    if skips.has(name) {
+      gaps += skipped(name)
+      continue
+    }
+
     waited = max(waited, min(1s * script.seconds, 4.5s))
     if script.seconds == 5 {
       gaps += "  {name}: time ran out\n"
@@ -657,17 +662,36 @@ fn model(scripts: [Script]) -> (CommandResult, Duration) {
   (if gaps == "" { unregistered() } else { inconclusive(gaps) }, waited)
 }
 
+fn follow(scripts: [Script]) {
+  for rank, script in scripts {
+    if script.says is :listed { Peers.holders.push(names[rank]) }
+    response: PeerResponse = if script.says is :forbidden { :status(403) } else { :ok }
+    behavior = Behavior { response, delay: 1s * script.seconds }
+    set_peer_behavior(names[rank], behavior, optional: true)
+  }
+}
+
 test "the result and its timing match a plain model" (scripts: [Script; 3]) {
   with_chip_listed_at([], () => {
-    for rank, script in scripts {
-      if script.says is :listed { Peers.holders.push(names[rank]) }
-      response: PeerResponse = if script.says is :forbidden { :status(403) } else { :ok }
-      behavior = Behavior { response, delay: 1s * script.seconds }
-      set_peer_behavior(names[rank], behavior, optional: true)
-    }
-
+    follow(scripts)
     (expected, time) = model(scripts)
     expect search_taking(time, "--deadline 4500ms") == expected
+  })
+}
+
+type Rank = Int where 0 <= it <= 2
+
+test "they still match it with one or two registries skipped" (
+  scripts: [Script; 3],
+  ranks: [Rank; 2],
+) {
+  skips = ranks.map(rank => names[rank])
+  with_chip_listed_at([], () => {
+    follow(scripts)
+    (expected, time) = model(scripts, skips)
+    since = checkpoint()
+    expect search_taking(time, "--deadline 4500ms --skip {skips[0]} --skip {skips[1]}") == expected
+    expect not since.outgoing_calls("GET").any(call => skips.has(call.peer))
   })
 }
 

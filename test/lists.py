@@ -39,13 +39,14 @@ def list_of(count):
     return "".join(f"{pet:015},Pet {pet}\n" for pet in range(1, count + 1))
 
 
-def start(behaviors, lines, deadline, source="hold.txt"):
+def start(behaviors, lines, deadline, source="hold.txt", options=()):
     asked.clear()
     entries = [{"name": name, "url": f"http://127.0.0.1:{PORT}/{name}"} for name in behaviors]
     pathlib.Path("registries.json").write_text(json.dumps(entries))
     HOLD.write_text(lines)
     return subprocess.Popen(
-        [os.environ["PROGRAM"], "--list", source, "--again", HOLD, "--deadline", deadline],
+        [os.environ["PROGRAM"], "--list", source, "--again", HOLD, "--deadline", deadline]
+        + list(options),
         stdin=subprocess.PIPE,
         stdout=subprocess.PIPE,
         stderr=subprocess.PIPE,
@@ -60,6 +61,15 @@ assert stdout.endswith("100: 0 match, 50 provisional, 0 unregistered, 50 inconcl
 assert stdout.count("  silent: time ran out\n") == 8
 assert stdout.count("  silent: it couldn't be asked in time\n") == 92
 assert sorted(pet for name, pet in asked if name == "silent") == list(range(1, 9)), asked
+
+# If it's skipped, it gets none, and the run ends long before its deadline.
+process = start(["even", "silent"], list_of(1000), "10m", options=["--skip", "silent"])
+code, stdout, stderr = finish(process)
+assert (code, stderr) == (6, ""), (code, stderr)
+assert stdout.endswith("500 match, 0 provisional, 0 unregistered, 500 inconclusive, 0 bad.\n")
+assert stdout.count("  silent: it was skipped\n") == 500
+assert sorted(asked) == [("even", pet) for pet in range(1, 1001)], asked
+assert HOLD.read_text().splitlines() == list_of(1000).splitlines()[::2]
 
 # An interrupt leaves the file alone, during the search or while the list is being read.
 process = start(["even", "silent"], f"{2:015}\n{1:015}\n{4:015}\n", "10m")
