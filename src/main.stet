@@ -70,6 +70,7 @@ pub fn main() -> u8 {
   }
 
   claim never uses search.run except [search_chip, search_list]
+  claim never uses network except [search.run]
   claim never uses Stdout except [search_chip, search_list, cli.read, cli.report]
   claim before search_chip(number, skipped, deadline) {
     any cli.read<Options>(_, _, _, _, _) returned given {
@@ -87,10 +88,12 @@ pub fn main() -> u8 {
     }
   }
 
-  // It asks all the registries in the user's file, in that order.
+  // It searches all the registries in the user's file, in that order, and skips just those named.
   claim before search.run(searched, _, _) {
     any settings.read_json<List<ranking.Entry>>(_, _) returned entries {
-      ranking.follows(searched, entries)
+      any cli.read<Options>(_, _, _, _, _) returned given {
+        ranking.follows(searched, entries, given.skip)
+      }
     }
   }
 

@@ -30,15 +30,25 @@ spec fn site_of(entry: Entry) -> web.Site? {
   web.site(try settings.parse_url(entry.url)) catch _ { none }
 }
 
-// No entry is left out or changes rank, and each keeps its own name and address.
-pub spec fn follows(registries: [Registry], entries: [Entry]) -> Bool {
+// No entry is left out or changes rank, and each keeps its own name and address. It's skipped just
+// when that name was given.
+pub spec fn follows(registries: [Registry], entries: [Entry], skipped: [Text]) -> Bool {
   registries.size == entries.size and every rank, entry in entries {
-    registries[rank].name == entry.name and site_of(entry) == registries[rank].site
+    registries[rank].name == entry.name
+      and site_of(entry) == registries[rank].site
+      and registries[rank].is_skipped == any name in skipped { name == entry.name }
   }
 }
 
 pub fn from_entries(entries: [Entry], skipped: [Text]) -> Ranking {
-  claim if succeeds { follows(result, entries) }
+  claim if succeeds { follows(result, entries, skipped) }
+
+  // A mistyped name isn't ignored, and somebody is left to ask.
+  claim if succeeds {
+    every name in skipped {
+      any entry in entries { entry.name == name }
+    } and any registry in result { not registry.is_skipped }
+  }
 
   // A name in a result means one registry.
   claim if succeeds {

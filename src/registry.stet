@@ -21,6 +21,11 @@ pub fn Registry.ask(self, chip: Chip, ticket: Ticket) -> Answer {
   claim before Registry.call(called, asked, _) { called == self and asked == chip }
   claim never uses network except [Registry.call]
 
+  // A skipped registry is never called, and its answer is missing. Any other has its calls begun.
+  claim if @is_skipped { Registry.call never called }
+  claim if @is_skipped { result is :missing(_) }
+  claim if not @is_skipped { Registry.call_with_retries(self, chip, ticket) called }
+
   // A clear answer is one that a reply gave.
   claim if result is not :missing(_) {
     any Registry.call(_, _, _) returned sent { reply.gives(sent, chip, result) }
@@ -72,6 +77,11 @@ fn both_reasons(reason: Str, backup_reason: Str) -> Text {
 }
 
 fn Registry.call_with_retries(self, chip: Chip, ticket: Ticket) -> Answer {
+  claim every Registry.call(_, _, _) returned sent {
+    (if reply.lists(sent, chip) { result is :found(_) })
+      and (if reply.gives(sent, chip, :no_record) { result is not :missing(_) })
+  }
+
   if not ticket.wait_for_first_call() { return :missing("it couldn't be asked in time") }
 
   var retries = backoff.Backoff.new(Int.max_value(), first_retry_delay, max_retry_delay)
@@ -97,6 +107,11 @@ fn Registry.call_with_retries(self, chip: Chip, ticket: Ticket) -> Answer {
 // Goes on until there's a clear answer, it's canceled or the registry has been given up on. The
 // only failure that it reports is an old copy.
 fn Registry.call_as_backup(self, chip: Chip, ticket: Ticket) -> Answer? {
+  claim every Registry.call(_, _, _) returned sent {
+    (if reply.lists(sent, chip) { result is some(:found(_)) })
+      and (if reply.gives(sent, chip, :no_record) { result is some(:found(_) | :no_record) })
+  }
+
   var failure: Answer? = none
   while not tasks.is_canceled() {
     match Pacing.next_backup_step(Clock.monotonic(), ticket.hold_left()) {

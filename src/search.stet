@@ -42,6 +42,7 @@ pub fn run(registries: Ranking, chip: Chip, deadline: Duration, position: Int) -
   // Each registry is asked just once, so the claims below can't pick among its answers.
   claim Registry.ask.calls.size == registries.size
   claim every registry in registries { Registry.ask(registry, chip) called }
+  claim never uses network except [Registry.ask]
 
   claim if result is :unregistered {
     every registry in registries { Registry.ask(registry, chip) returned :no_record }
@@ -67,6 +68,16 @@ pub fn run(registries: Ranking, chip: Chip, deadline: Duration, position: Int) -
     if answer is :found(_) { result is :confirmed(_) | :provisional(_, _) }
   }
 
+  // Nor can skipping a registry clear a chip, or confirm an owner whom it might have overruled.
+  claim every rank, registry in registries {
+    if registry.is_skipped {
+      result is not :unregistered
+        and if result is :confirmed(best) {
+          any above in 0..rank { registries[above].name == best.registry }
+        }
+    }
+  }
+
   findings = with Progress = Answers { so_far: List.filled(registries.size, none) } {
     tasks.limit_waits(deadline, () => tasks.map_index(registries.size, rank => {
       answer = registries[rank].ask(chip, Ticket { rank, position })
@@ -79,6 +90,10 @@ pub fn run(registries: Ranking, chip: Chip, deadline: Duration, position: Int) -
   prove every rank, finding in findings { finding.registry == registries[rank].name }
   prove every rank, finding in findings {
     Registry.ask(registries[rank], chip) returned (finding.answer)
+  }
+
+  prove every rank, finding in findings {
+    if registries[rank].is_skipped { finding.answer is :missing(_) }
   }
 
   prove every Registry.ask(_, _) returned answer {
