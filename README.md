@@ -50,6 +50,20 @@ One deadline covers the whole list, and a registry gets 8 calls at a time, apart
 one that's working `couldn't be asked in time`, give the list a longer `--deadline`. With two
 registries, each chip takes about 13 KB of memory.
 
+### Skipping a registry
+If you know that a registry is down, `--skip NAME` leaves it out of one run, for a chip or a list.
+It gets no call, and nothing waits for it. Repeat the option to skip several:
+
+    out/chipsearch --skip City --skip "Pets, Inc." --list hold.txt --again hold.txt
+
+A skipped registry may still list the chip, so it counts as one that didn't answer, and is named as
+`City: it was skipped`. A match above it is a MATCH as usual. A match below it is PROVISIONAL, and a
+chip with no match is INCONCLUSIVE, never UNREGISTERED. `--again` saves those lines, to ask about
+when it's back.
+
+NAME has to be exactly as it's written in the file of registries, which is still checked whole. An
+unknown name, or skipping every registry, exits with 2 before any call.
+
 ## The registries' interface
 A registry answers `GET URL/chips/NUMBER` with status 200 and one of these:
 
@@ -72,7 +86,11 @@ its Age. A reply with no Age is taken as new, so a cache that hides its age can'
 ## What's proved
 - **What's searched.** The search is for the chip number that was given, with no digit lost, added
   or changed. A number is accepted exactly when it has one of the three forms. Every entry read from
-  the list of registries is searched, in its order, under its own name and at its own address.
+  the list of registries is searched, in its order, under its own name and at its own address,
+  unless it's skipped.
+- **A registry is skipped** exactly when its name was given to `--skip`. It then gets no call and
+  its answer is missing, so the chip isn't called unregistered, and no match below it is confirmed.
+  There's no search if a name is unknown or every registry is skipped.
 - **Exit codes.** Given one chip, the command returns 0, 3, 4 or 5 only if its one search had that
   verdict, wasn't interrupted, and had its report written. (`--help` also exits with 0.)
 - **Unregistered** needs a whole 200 reply from every registry that reads as "no record" for this
@@ -117,6 +135,9 @@ match is printed), exit codes 1 and 2, refusing a list for a bad or repeated URL
 For a list, there are also the headings, the total's counts, searching a repeated chip once, the
 order and number of calls to a registry, sharing a Retry-After, interrupts, and leaving the
 `--again` file as it was when a save fails.
+
+For `--skip`, there are also that nothing waits for a skipped registry, that the others' calls are
+timed as before, and that good names are accepted.
 
 The tests run the whole command against fake registries, with simulated faults, with generated mixes
 of overlapping calls, and against a plain model. A generated list's entries are compared with its
