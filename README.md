@@ -84,60 +84,66 @@ Otherwise it's an old copy from a cache, and the registry is asked again. A matc
 its Age. A reply with no Age is taken as new, so a cache that hides its age can't be noticed.
 
 ## What's proved
-- **What's searched.** The search is for the chip number that was given, with no digit lost, added
-  or changed. A number is accepted exactly when it has one of the three forms. Every entry read from
-  the list of registries is searched, in its order, under its own name and at its own address,
-  unless it's skipped.
+For each chip:
+- **The number.** The search is for the number that was given, with no digit lost, added or changed.
+  Spaces, dashes, dots and asterisks are dropped, and so are tabs and line breaks, but not no-break
+  spaces between digits. It's a good number exactly when what's left is 15 digits, 9 digits or 10
+  hexadecimal characters.
+- **The registries.** Each one in your file counts in the result, at its own rank and under its own
+  name. Any call to it goes to its own address.
 - **A registry is skipped** exactly when its name was given to `--skip`. It then gets no call and
   its answer is missing, so the chip isn't called unregistered, and no match below it is confirmed.
-  There's no search if a name is unknown or every registry is skipped.
-- **Exit codes.** Given one chip, the command returns 0, 3, 4 or 5 only if its one search had that
-  verdict, wasn't interrupted, and had its report written. (`--help` also exits with 0.)
-- **Unregistered** needs a whole 200 reply from every registry that reads as "no record" for this
-  chip. If any reply that came in reads as listing the chip, the result has a match.
-- **A reply is about this chip** exactly when its number differs in no more than the case of a to f.
+  The check of the names refuses an unknown one, and refuses to skip every registry.
+- **Unregistered** needs a whole 200 reply from every registry that says "no record" for this chip.
+  If any reply that came in lists the chip, the result has a match.
+- **A reply counts** only if it repeats the chip's number, with a to f in either case.
 - **An old "no record"**, with an Age that isn't from 0 to 60, never helps to call a chip
   unregistered or to confirm a match.
 - **A match** is the highest-ranked one found, with the details that its registry's reply gave. It's
-  confirmed only if every registry above it replied that it has no record.
+  confirmed, as MATCH, only if every registry above it replied that it has no record.
 - **Missing answers.** A provisional result names each registry above the match that gave no clear
   answer, and an inconclusive one names all that gave none. One whose clear reply came in is never
-  named.
-- **The report** begins with its verdict's heading, and has a line for each registry named.
+  named as missing.
+- **The report** begins with the right result, such as MATCH, and has a line for each registry
+  that's named as missing.
 - **The rule for stopping** waits for a registry exactly when no match has been found above it, and
-  stopping by that rule can't change the verdict.
-- **No animal in a list is lost.** A finished report has one entry for each line that isn't blank,
-  in order, and then the total.
-- **A list's verdicts** each come from the search above, and are filed under the chip that was
-  searched. Each line's is looked up by its own chip, and worded as it would be alone.
-- **A list's exit code** is 0 or 6 only if the whole report was written and any `--again` file was
-  saved. It's then 0 exactly when every entry is settled.
-- **What's saved** is exactly the unsettled lines, in order, and only after the whole report.
+  stopping by that rule can't change the result.
+- **Exit codes.** Given one chip, the command returns 0, 3, 4 or 5 only if its search had that
+  result, wasn't interrupted, and had its report written. (`--help` also exits with 0.)
+
+For a list:
+- **No line that was read is lost.** A finished run has one entry for each line that isn't blank.
+  It prints them in order, and then the total.
+- **Each chip is searched by the rules above,** and its result is stored under its number. A line
+  shows the result that's fetched for its own chip, worded as it would be alone.
+- **The exit code** is 0 or 6 only if the whole report was written and any `--again` file was saved.
+  It's then 0 exactly when every entry is settled.
+- **What's saved** is exactly the unsettled lines that were read, in order, and only after the whole
+  report. So a line that's added to the `--again` file during the run is lost.
 
 ### Where the proofs stop
-- They start from what the libraries make of the command line, the list's JSON and URLs, and each
-  reply's HTTP and JSON. That parsing is only tested, and so is telling whether a reply came whole.
-- They take a reply's details as they were read. That details in any form can be read, which of them
-  are given, and how they're shown are only tested.
-- They show that a call goes to its registry's address. The `/chips/NUMBER` after that is only
-  tested, but a reply counts only if it repeats the number.
-- They say what a result means, and not that there will be one. That a good list is accepted, and
-  that a registry is given its time to reply, are only tested.
-- They say nothing about time. That the search stops when the rule says to is only tested.
-- In a list, telling which lines are blank, and splitting one into its number and label, are only
-  tested. So is the table that holds the verdicts between the searches and the report.
+- **Reading the input is only tested.** The proofs start from what was read from the command line,
+  the file of registries and each reply. For a reply, that's whether it came whole, its headers, its
+  chip number, whether it says "registered" or "no record", and its details.
+- **Finding a list's numbers is only tested:** where a line ends, whether it's blank, and which part
+  of it is the number. REVIEWS.md has lists in which an animal's own number isn't searched.
+- **That a registry is called, and given its time to reply, is only tested.** The proofs say what a
+  result means, and would allow giving up too soon or refusing good input. They say nothing about
+  time, so it's also only tested that the search stops when the rule says to.
+- **The `/chips/NUMBER` in a call's address is only tested.**
+- **That a list's stored results come back unchanged is only tested.**
 
 ## What's only tested
 The deadline, retries (including those after an old "no record"), backup calls, Retry-After,
 canceling, which signals interrupt and how soon, the rest of the report's words (including how a
-match is printed), exit codes 1 and 2, refusing a list for a bad or repeated URL, and HTTPS.
+match is printed), exit codes 1 and 2, refusing a registry's bad or repeated URL, and HTTPS.
 
-For a list, there are also the headings, the total's counts, searching a repeated chip once, the
-order and number of calls to a registry, sharing a Retry-After, interrupts, and leaving the
-`--again` file as it was when a save fails.
+For a list, there are also the headings, what's printed for a bad number, the total's counts,
+searching a repeated chip once, the order and number of calls to a registry, sharing a Retry-After,
+interrupts, and leaving the `--again` file as it was when a save fails.
 
 For `--skip`, there are also that nothing waits for a skipped registry, that the others' calls are
-timed as before, and that good names are accepted.
+timed as before, that good names are accepted, and that a refused `--skip` stops the run.
 
 The tests run the whole command against fake registries, with simulated faults, with generated mixes
 of overlapping calls, and against a plain model. A generated list's entries are compared with its
@@ -146,4 +152,4 @@ test/https.py runs it over HTTPS, with good and bad certificates, and needs the 
 brings its own certificate authority, so the system's isn't tested. Nor is a name lookup that
 stalls.
 
-A blank name in the list and a deadline of zero are checked at run time, as they're read.
+A registry's blank name and a deadline of zero are checked at run time, as they're read.
