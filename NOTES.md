@@ -1,10 +1,7 @@
 # Notes
 
 ## Open questions about the spec
-- **Does a skipped registry still count toward the result?** It's taken to count, as a missing
-  answer, since rules 1 to 3 would break if `--skip` left it out of the result too. So a run with
-  `--skip` never says UNREGISTERED, and a match below a skipped registry is provisional. In a list,
-  those lines are unsettled, and `--again` saves them.
+None.
 
 ## Rules that must always hold
 1. A chip is called unregistered only when every registry has clearly said that it has no record of
@@ -27,6 +24,8 @@
    chip, and saves exactly the unsettled lines.
 10. Each chip in a list gets its result by the same rules as a chip searched alone.
 11. A skipped registry is never called or waited for, and every other one is asked as before.
+12. A skipped registry keeps its rank and is a missing answer. So a run with `--skip` never says
+    UNREGISTERED, and a match below a skipped registry is provisional.
 
 ## Other rules
 - A chip number has 15 digits, 9 digits or 10 hexadecimal characters. No other form is accepted,
