@@ -224,6 +224,23 @@ test "repeated chips and bad numbers each get an entry" {
   })
 }
 
+// ## Repeated options
+
+test "a second list, --again file or file of registries is refused" {
+  (arguments, option) = each(
+    ("--deadline 45ms --list hold.txt --list new.txt --again hold.txt", "--list"),
+    ("--deadline 45ms -r registries.json --registries=local.json 985112345678901", "--registries"),
+    ("--list - --again hold.txt --again hold.txt", "--again"),
+  )
+  with_list(["National"], "985112345678901,Kennel 4\n", () => {
+    write_file("new.txt", "985112345678902,Kennel 5\n")
+    write_file("local.json", ranking_file(["City"], name => peer_address(name)))
+    ended = run_command(arguments)
+    expect ended.exit_code == 2 and ended.stdout == "" and ended.stderr.contains(option)
+    expect read_file("hold.txt") == "985112345678901,Kennel 4\n" and Peers.calls.is_empty()
+  })
+}
+
 // ## Asking again
 
 test "today's unsettled lines are tomorrow's list" {
