@@ -3,8 +3,8 @@ import json
 import sim
 import unix
 import server/scenarios {
-  CommandResult, FakeResponse, PeerRequest, Peers, check_all_or_nothing, peer_address, read_file,
-  read_file_bytes, run_command, set_peer, start_command, write_file,
+  CommandResult, FakeResponse, PeerRequest, Peers, check_all_or_nothing, main_host, peer_address,
+  read_file, read_file_bytes, run_command, set_peer, start_command, write_file,
 }
 import ./main
 
@@ -238,6 +238,55 @@ test "a second list, --again file or file of registries is refused" {
     ended = run_command(arguments)
     expect ended.exit_code == 2 and ended.stdout == "" and ended.stderr.contains(option)
     expect read_file("hold.txt") == "985112345678901,Kennel 4\n" and Peers.calls.is_empty()
+  })
+}
+
+table Option | letter: Str? | values: List<Text> {
+  list       | none         | ["hold.txt", "-"]
+  again      | none         | ["hold.txt", "new.txt"]
+  registries | "r"          | ["registries.json", "./registries.json"]
+  skip       | none         | ["City", "County"]
+  deadline   | "d"          | ["1s", "2s"]
+}
+
+data Given { option: Option, is_short: Bool, is_joined: Bool, has_other_value: Bool }
+
+fn Given.argument(self) -> Text {
+  value = @option.values[if @has_other_value { 1 } else { 0 }]
+  if @is_short and @option.letter is some(letter) {
+    if @is_joined { "-{letter}{value}" } else { "-{letter} {value}" }
+  } else {
+    if @is_joined { "--{@option.name}={value}" } else { "--{@option.name} {value}" }
+  }
+}
+
+fn all_files() -> Map<Text, List<u8>> {
+  var files = Map<Text, List<u8>>()
+  main_host().edit_disk(disk => { files = disk.files })
+  files
+}
+
+test "however two more options are spelled, no file that's named is ignored" (extras: [Given; 2]) {
+  options = [Option.list] + extras.map(given => given.option)
+  repeated = options.first_where(option => options.count(other => other == option) > 1)
+  Peers.usual["National"] = listed
+  with_list(all_three, list_of(1), () => {
+    before = all_files()
+    ended = run_command("{extras[0].argument()} --list hold.txt {extras[1].argument()}")
+    if repeated is some(option) and option is not :skip | :deadline {
+      expect ended.exit_code == 2 and ended.stdout == ""
+      expect ended.stderr.lines()[0].contains("--{option.name} ")
+      expect Peers.calls.is_empty() and all_files() == before
+    } else {
+      expect ended.exit_code == 0 and ended.stdout.starts_with(confirmed(1, "National"))
+    }
+  })
+}
+
+test "the last of several deadlines counts" {
+  Peers.usual["National"] = silence
+  with_list(both, list_of(1), () => {
+    expect search_taking(2s, "--deadline 1s -d 3s --deadline=2s").exit_code == 6
   })
 }
 
