@@ -93,4 +93,5 @@ None.
 - The reason given for a skipped registry is `it was skipped`.
 - The names given to `--skip` are checked after the file of registries and before a list is read, so
   even an empty list is refused for them. Only the first unknown name is shown.
+- `--deadline` may be repeated, and only its last value is used or checked.
 - A registry whose name looks like an option is skipped with `--skip=NAME`.

@@ -26,6 +26,8 @@ Then give it the number from the scanner. The default deadline is 10 s.
 It exits with 2 for a bad chip number, option or list of registries, and with 1 if it couldn't write
 the result. Ctrl-C cancels every call, and gives no result.
 
+Giving `--registries`, `--list` or `--again` more than once exits with 2 before any call.
+
 `--help` exits with 0, as a match does. So a script that could pass `-h` as the chip number has to
 check that the output begins with MATCH.
 

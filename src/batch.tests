@@ -286,7 +286,9 @@ test "however two more options are spelled, no file that's named is ignored" (ex
 test "the last of several deadlines counts" {
   Peers.usual["National"] = silence
   with_list(both, list_of(1), () => {
-    expect search_taking(2s, "--deadline 1s -d 3s --deadline=2s").exit_code == 6
+    expect search_taking(2s, "--deadline 1s -d {each("3s", "0s", "soon")} --deadline=2s").exit_code
+      == 6
+    expect search_taking(0s, "--deadline 1s -d {each("0s", "soon")}").exit_code == 2
   })
 }
 

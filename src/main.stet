@@ -6,6 +6,7 @@ import io
 import settings
 import sockets
 import tasks
+import time
 import unix
 import ./batch
 import ./chip
@@ -21,15 +22,19 @@ import ./verdict { Verdict }
 // Exits with 0 for a match, 3 for a provisional match, 4 if unregistered and 5 if inconclusive.
 // A list exits with 0 if every entry is a match or unregistered, and otherwise with 6.
 data Options {
-  chip: Text?,               // the number that the scanner shows
-  list: cli.FileOrDash?,     // in place of CHIP, lines of NUMBER or NUMBER,LABEL
-  again: cli.File?,          // where to save the list's unsettled lines
-  registries: cli.File?,     // the registries to ask, best first (default: registries.json)
-  skip: List<Text>,          // a registry not to ask, whose answer then counts as missing
-  deadline: Deadline = 10s,  // how long the whole search may take
+  chip: Text?,            // the number that the scanner shows
+  list: cli.FileOrDash?,  // in place of CHIP, lines of NUMBER or NUMBER,LABEL
+  again: cli.File?,       // where to save the list's unsettled lines
+  registries: cli.File?,  // the registries to ask, best first (default: registries.json)
+  skip: List<Text>,       // a registry not to ask, whose answer then counts as missing
+  deadlines: List<Text>,  // how long the whole search may take (10s by default)
 }
   where (chip is none) != (list is none), "give either CHIP or --list",
-    again is none or list is not none, "--again needs --list"
+    again is none or list is not none, "--again needs --list",
+    last_deadline(deadlines) is not none,
+    "--deadline has to be a length of time, such as 250ms, 30s or 1h30m",
+    last_deadline(deadlines) is some(deadline) and deadline > 0s,
+    "--deadline: has to be more than zero"
 
 Options is cli.Cli {
   chip as "CHIP"
@@ -37,10 +42,15 @@ Options is cli.Cli {
   again as "--again FILE"
   registries as "-r --registries FILE"
   skip as "--skip NAME"
-  deadline as "-d --deadline TIME"
+  deadlines as "-d --deadline TIME"
 }
 
-type Deadline = Duration where it > 0s, "has to be more than zero"
+// Only the last one counts, so the others needn't be valid.
+fn last_deadline(given: [Text]) -> Duration? { time.parse_duration(given.last() else return 10s) }
+
+fn Options.deadline(self) -> Duration {
+  last_deadline(@deadlines) else panic("it was checked as it was read")
+}
 
 const output_lost: u8 = 1
 const bad_input: u8 = 2
@@ -74,7 +84,7 @@ pub fn main() -> u8 {
   claim never uses Stdout except [search_chip, search_list, cli.read, cli.report]
   claim before search_chip(number, skipped, deadline) {
     any cli.read<Options>(_, _, _, _, _) returned given {
-      given.chip == number and given.skip == skipped and given.deadline == deadline
+      given.chip == number and given.skip == skipped and given.deadline() == deadline
     }
   }
 
@@ -84,7 +94,7 @@ pub fn main() -> u8 {
         and given.list?.path() == list
         and given.again?.path() == again
         and given.skip == skipped
-        and given.deadline == deadline
+        and given.deadline() == deadline
     }
   }
 
@@ -104,9 +114,10 @@ pub fn main() -> u8 {
     }
   }
 
-  options = cli.read<Options>("chipsearch") catch e { return cli.report(e) }
-  if options.chip is some(number) { return search_chip(number, options.skip, options.deadline) }
-  search_list(options.list?.path(), options.again?.path(), options.skip, options.deadline)
+  // Only a List may repeat. Otherwise a second file would silently take the first one's place.
+  options = cli.read<Options>("chipsearch", reject_repeats: true) catch e { return cli.report(e) }
+  if options.chip is some(number) { return search_chip(number, options.skip, options.deadline()) }
+  search_list(options.list?.path(), options.again?.path(), options.skip, options.deadline())
 }
 
 fn search_chip(number: Str, skipped: [Text], deadline: Duration) -> u8 {
