@@ -224,6 +224,23 @@ test "repeated chips and bad numbers each get an entry" {
   })
 }
 
+test "a column beside a number isn't joined to it, and any space in a number is dropped" {
+  list = "012*345*678\t4\n\t012345678\t,Kennel 5\n"
+    + "985\u{a0}112\u{a0}345\u{a0}678\u{202f}901,Kennel 6\n985112345678901\n012345678 \t B,Tom\n"
+  with_list([], list, () => {
+    refuse_connections(["National"])
+    expect run_command("--deadline 45ms --list hold.txt") == CommandResult {
+      exit_code: 6,
+      stdout: "Line 1\nBAD NUMBER: \"012*345*678�4\" wasn't searched.\n\n"
+        + "Line 2: Kennel 5\n{unreachable("012345678", ["National"])}\n"
+        + "Line 3: Kennel 6\n{unreachable("985112345678901", ["National"])}\n"
+        + "Line 4 (same chip as line 3)\n{unreachable("985112345678901", ["National"])}\n"
+        + "Line 5: Tom\nBAD NUMBER: \"012345678 � B\" wasn't searched.\n\n"
+        + "Total 5: 0 match, 0 provisional, 0 unregistered, 3 inconclusive, 2 bad.\n",
+    }
+  })
+}
+
 // ## Repeated options
 
 test "a second list, --again file or file of registries is refused" {

@@ -795,6 +795,14 @@ test "the chip is looked up in its plain spelling" {
   })
 }
 
+test "CHIP may have any space between its digits, but not a tab or a line break" {
+  with_chip_listed_at(["first"], () => {
+    expect run_command("--deadline 45ms '012345678{each("\n", "\t")}4'")
+      == refused("a chip number has 15 digits, 9 digits or 10 hexadecimal characters")
+    expect run_command("'\u{a0}\t985\u{a0}112\u{202f}345678901\r\n'") == confirmed("first")
+  })
+}
+
 test "nobody is asked about a mistyped chip, or with no time to answer" {
   with_chip_listed_at([], () => {
     since = checkpoint()
