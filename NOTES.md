@@ -26,12 +26,16 @@ None.
 11. A skipped registry is never called or waited for, and every other one is asked as before.
 12. A skipped registry keeps its rank and is a missing answer. So a run with `--skip` never says
     UNREGISTERED, and a match below a skipped registry is provisional.
+13. Two columns with a tab between them are never joined into one chip number.
 
 ## Other rules
 - A chip number has 15 digits, 9 digits or 10 hexadecimal characters. No other form is accepted,
   since every registry would truthfully have no record of a number with a digit missing.
 - Spaces, dashes, dots and asterisks in a chip number are dropped, and its letters are sent and
-  shown as capitals.
+  shown as capitals. A space is whatever is one in a detail.
+- A tab, line feed, carriage return or form feed before or after all of a number's digits and
+  letters does no harm. Between them it makes a bad number, as any other control character does
+  anywhere.
 - The list of registries is refused whole if it's empty, or has a blank name, a repeated name, or a
   bad or repeated URL. A host's case, the usual port or a last slash doesn't make a URL different.
   No other repeat is refused. `City` and `city` are two names, and URLs that differ by http and
@@ -77,7 +81,7 @@ None.
 - A call's 2 s before a backup start when it's made, and not while it waits its turn. If a retry
   never gets its turn, the reason given is the failure before it.
 - In a list, a tab isn't a space, while a no-break space is. So a line of tabs is a BAD NUMBER, and
-  a tab beside a label is shown as U+FFFD. One beside a good number does no harm.
+  a tab beside a label is shown as U+FFFD.
 - All the carriage returns at the end of a list's line belong to its ending, even on a last line
   with no line feed. A byte-order mark anywhere but at the start of the list is ordinary text.
 - Each line of a repeated chip is counted in the total, and saved if it's unsettled. Bad numbers are

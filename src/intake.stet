@@ -1,5 +1,6 @@
 // Reads a list of animals. Each line has a chip number, and optionally a comma and a label.
 import ./chip { Chip }
+import ./verdict { is_space }
 
 // A line that isn't blank. It's kept as bytes, so that it can be saved just as it was written.
 pub data Line { number: Int, written: List<u8> }
@@ -56,9 +57,6 @@ pub fn distinct_chips(lines: [Line]) -> List<Chip> {
 }
 
 fn is_blank(written: [u8]) -> Bool { written.utf8_lossy().chars.all(is_space) }
-
-// As in a detail, a tab isn't a space.
-fn is_space(char: Char) -> Bool { char.is_space() and not char.is_unsafe_to_print() }
 
 fn trim_spaces(text: Str) -> Text {
   var start: Int? = none, end = 0, at = 0
