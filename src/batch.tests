@@ -348,6 +348,31 @@ test "a saved line keeps its bytes, but not its ending or a byte-order mark" {
   })
 }
 
+test "an animal after a carriage return is searched" {
+  script("National", 1, [listed])
+  with_list(["National"], "{number(2)},K1\r{number(1)},K2\r", () => {
+    ended = run_command("--list hold.txt --again hold.txt")
+    expect ended.stdout.contains("Line 2: K2\nMATCH: {match_lines(1, "National")}\nTotal 2: ")
+    expect ended.exit_code == 0 and read_file("hold.txt") == ""
+  })
+}
+
+test "a carriage return counts in line numbers, and is saved as a line feed" {
+  with_list([], "985112345678902,K1\r985112345678901,K2\r\r12,K4\r\r\n012345678,K5\r", () => {
+    refuse_connections(["National"])
+    expect run_command("--deadline 45ms --list hold.txt --again hold.txt") == CommandResult {
+      exit_code: 6,
+      stdout: "Line 1: K1\n{unreachable("985112345678902", ["National"])}\n"
+        + "Line 2: K2\n{unreachable("985112345678901", ["National"])}\n"
+        + "Line 4: K4\nBAD NUMBER: \"12\" wasn't searched.\n\n"
+        + "Line 5: K5\n{unreachable("012345678", ["National"])}\n"
+        + "Total 4: 0 match, 0 provisional, 0 unregistered, 3 inconclusive, 1 bad.\n",
+    }
+
+    expect read_file("hold.txt") == "985112345678902,K1\n985112345678901,K2\n12,K4\n012345678,K5\n"
+  })
+}
+
 test "if the lines can't be saved, the report stands and the exit code is 1" {
   with_list(both, list_of(1), () => {
     write_file("folder/other.txt", "")
