@@ -24,6 +24,9 @@ pub fn parse(list: [u8]) -> List<Line> {
     is_blank(row.trim_end_chars("\r")) or any line in result { line.number == index + 1 }
   }
 
+  // Nor is one hidden in another's line.
+  claim every line in result { not line.written.has('\r') and not line.written.has('\n') }
+
   var lines = List<Line>()
   for index, row in (list.strip_prefix(byte_order_mark) else list).lines() {
     written = row.trim_end_chars("\r")

@@ -29,6 +29,32 @@ test "a chip counts once, however it's written" {
   expect distinct_chips(lines).map(found => found.number) == ["0A1B2C3D4E", "012345678"]
 }
 
+table Ending | written: Str {
+  lf         | "\n"
+  cr         | "\r"
+  cr_lf      | "\r\n"
+  cr_cr_lf   | "\r\r\n"
+}
+
+test "rows with any mix of endings are read back, each with its own number" (
+  rows: List<(List<u8>, Ending)>,
+  drops_last_ending: Bool,
+) {
+  var list = copy byte_order_mark.bytes, expected = List<Line>(), number = 0
+  for (bytes, ending) in rows {
+    written = bytes.filter(byte => byte is not '\r' | '\n')
+    extends_last_ending = list.ends_with("\r") and written.is_empty() and ending is not :cr
+    if extends_last_ending { continue }
+
+    number += 1
+    list += concat([written, ending.written])
+    if not is_blank(written) { expected.push(Line { number, written }) }
+  }
+
+  while drops_last_ending and list.last() is some('\r' | '\n') { _ = list.pop() }
+  expect parse(list) == expected
+}
+
 test "any bytes can be read" (list: List<u8>) {
   for line in parse(list) {
     expect list.split('\n').get(line.number - 1) is some(row) and row.contains(line.written)
