@@ -82,8 +82,7 @@ None.
   never gets its turn, the reason given is the failure before it.
 - In a list, a tab isn't a space, while a no-break space is. So a line of tabs is a BAD NUMBER, and
   a tab beside a label is shown as U+FFFD.
-- All the carriage returns at the end of a list's line belong to its ending, even on a last line
-  with no line feed. A byte-order mark anywhere but at the start of the list is ordinary text.
+- A byte-order mark anywhere but at the start of the list is ordinary text.
 - Each line of a repeated chip is counted in the total, and saved if it's unsettled. Bad numbers are
   never called the same chip.
 - If an entry can't be written, the list's remaining calls are canceled.

@@ -41,6 +41,9 @@ Then give that in place of the number, or `-` for standard input:
 
     out/chipsearch --list hold.txt --again hold.txt
 
+A line ends in a line feed or a carriage return, and a list may mix them. Any carriage returns just
+before a line feed make one ending with it.
+
 Each line gets a heading and its chip's report, in order and as soon as that's certain, and the last
 line is a total. A bad number is reported and doesn't stop the others. MATCH and UNREGISTERED
 entries are settled. The exit code is 0 if all are, and otherwise 6.

@@ -8,12 +8,12 @@ pub data Line { number: Int, written: List<u8> }
 const byte_order_mark = "\u{feff}"
 
 pub fn parse(list: [u8]) -> List<Line> {
-  spec rows = (list.strip_prefix(byte_order_mark) else list).lines()
+  spec rows = rows_of(list)
 
   // Each line is the row that its number says, and they're in order, so none is there twice.
   claim every line in result {
     1 <= line.number <= rows.size
-      and line.written == rows[line.number - 1].trim_end_chars("\r")
+      and line.written == rows[line.number - 1]
       and not is_blank(line.written)
   }
 
@@ -21,19 +21,24 @@ pub fn parse(list: [u8]) -> List<Line> {
 
   // The harm: no animal is left out.
   claim every index, row in rows {
-    is_blank(row.trim_end_chars("\r")) or any line in result { line.number == index + 1 }
+    is_blank(row) or any line in result { line.number == index + 1 }
   }
 
   // Nor is one hidden in another's line.
   claim every line in result { not line.written.has('\r') and not line.written.has('\n') }
 
   var lines = List<Line>()
-  for index, row in (list.strip_prefix(byte_order_mark) else list).lines() {
-    written = row.trim_end_chars("\r")
+  for index, written in rows_of(list) {
     if not is_blank(written) { lines.push(Line { number: index + 1, written }) }
   }
 
   lines
+}
+
+// Each carriage return ends a row, except that any just before a line feed make one ending with it.
+fn rows_of(list: [u8]) -> List<[u8]> {
+  (list.strip_prefix(byte_order_mark) else list).lines()
+    .flat_map(stretch => stretch.trim_end_chars("\r").split('\r').list())
 }
 
 // What was given as the chip number.

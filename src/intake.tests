@@ -56,8 +56,13 @@ test "rows with any mix of endings are read back, each with its own number" (
 }
 
 test "any bytes can be read" (list: List<u8>) {
+  var with_line_feeds = copy list
+  while with_line_feeds.contains("\r\n") { with_line_feeds = with_line_feeds.replace("\r\n", "\n") }
+  with_line_feeds = with_line_feeds.replace("\r", "\n")
+
   for line in parse(list) {
-    expect list.split('\n').get(line.number - 1) is some(row) and row.contains(line.written)
+    expect with_line_feeds.split('\n').get(line.number - 1) is some(row)
+      and row.contains(line.written)
     expect not line.scanned().has(',') and not line.label().ends_with(" ")
   }
 }
