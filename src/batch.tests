@@ -425,6 +425,33 @@ test "if just the last sync fails, the old file is put back" {
   })
 }
 
+// ## A file that changes during the run
+
+const file_changed = "chipsearch: the unsettled lines weren't saved, because the --again file "
+  + "changed during the run\n"
+
+test "an animal that's added during a run stays on the list" {
+  script("National", 1, [listed])
+  script("National", 2, [silence])
+  list = "{number(1)},K1\n{number(2)},K2\n"
+  added: Text = each("012345678,K3\n", "")
+  with_list(["National"], list, () => {
+    process = start_command("--deadline 1s --list hold.txt --again hold.txt")
+    _ = tasks.sleep(300ms)
+    write_file("hold.txt", list + added)
+    ended = (process.wait_for_exit(1s), process.stderr(), read_file("hold.txt"))
+    if added.is_empty() {
+      expect ended == (6, "", "{number(2)},K2\n")
+    } else {
+      expect ended == (1, file_changed, list + added)
+    }
+
+    total = "Total 2: 1 match, 0 provisional, 0 unregistered, 1 inconclusive, 0 bad.\n"
+    expect process.stdout().ends_with(total)
+    expect all_files().keys().sorted() == ["hold.txt", "registries.json"]
+  })
+}
+
 // ## Sharing a registry
 
 const not_asked = "it couldn't be asked in time"
