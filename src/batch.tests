@@ -4,7 +4,7 @@ import sim
 import unix
 import server/scenarios {
   CommandResult, FakeResponse, PeerRequest, Peers, check_all_or_nothing, main_host, peer_address,
-  read_file, read_file_bytes, run_command, set_peer, start_command, write_file,
+  read_file, read_file_bytes, remove_file, run_command, set_peer, start_command, write_file,
 }
 import ./main
 
@@ -449,6 +449,69 @@ test "an animal that's added during a run stays on the list" {
     total = "Total 2: 1 match, 0 provisional, 0 unregistered, 1 inconclusive, 0 bad.\n"
     expect process.stdout().ends_with(total)
     expect all_files().keys().sorted() == ["hold.txt", "registries.json"]
+  })
+}
+
+fn set_file(path: Str, contents: Text?) {
+  if contents is some(text) { write_file(path, text) } else { remove_file(path) }
+}
+
+test "the --again file is replaced just if it holds what it held, whether or not it's the list" {
+  states: List<Text?> = [none, "", list_of(1), "{number(2)}\n", list_of(2)]
+  (before, after) = (each(states), each(states))
+  again: Text = if before == list_of(1) { each("hold.txt", "other.txt") } else { "other.txt" }
+  Peers.usual["National"] = silence
+  with_list(["National"], list_of(1), () => {
+    set_file(again, before)
+    process = start_command("--deadline 1s --list {each("hold.txt", "-")} --again {again}")
+    _ = tasks.sleep(300ms)
+    set_file(again, after)
+    found = all_files()
+    process.type_text(list_of(1))
+    process.close_input()
+
+    exit_code = process.wait_for_exit(2s)
+    expect process.stdout().starts_with("{inconclusive(1, "time ran out")}Total 1: ")
+    if after == before {
+      expect exit_code == 6 and read_file(again) == list_of(1)
+    } else {
+      expect exit_code == 1 and process.stderr() == file_changed and all_files() == found
+    }
+  })
+}
+
+test "of several runs that save to one file at once, one does and the others say so" {
+  Peers.usual["National"] = silence
+  with_list(["National"], "", () => {
+    runs = tasks.map_index(3, pet => run_command("-d 1s --list - --again hold.txt", number(pet)))
+    expect runs.map(ended => ended.exit_code).sorted() == [1, 1, 6]
+    for pet, ended in runs {
+      expect (read_file("hold.txt") == "{number(pet)}\n") == (ended.exit_code == 6)
+      expect (ended.stderr == file_changed) == (ended.exit_code == 1)
+    }
+  })
+}
+
+test "a line that's added at any step is kept, but for the instant before the file is replaced" {
+  with_list(["National"], "", () => {
+    var lost_at = List<Int>(), operation = 1
+    loop {
+      write_file("hold.txt", list_of(1))
+      (_, added) = sim.pause_at_file_operation(
+        operation,
+        1m,
+        () => run_command("--list hold.txt --again hold.txt"),
+        _ => write_file(
+          "hold.txt",
+          ((read_file("hold.txt") else panic("it's never gone")).bytes) + "12\n",
+        ),
+      )
+      if added is none { break }
+      if read_file("hold.txt")?.ends_with("12\n") != true { lost_at.push(operation) }
+      operation += 1
+    }
+
+    expect lost_at.size <= 1
   })
 }
 

@@ -105,6 +105,26 @@ for pet, entry in enumerate(entries, 1):
     word = "UNREGISTERED" if pet % 2 else "MATCH"
     assert entry.startswith(f"Line {pet}: Pet {pet}\n{word}: ") and f"{pet:015}" in entry, entry
 
+# A report that's sent to the --again file is a change to it. A device is still written.
+HOLD.write_text("12\n")
+report = 'Line 1\nBAD NUMBER: "12" wasn\'t searched.\n\n'
+report += "Total 1: 0 match, 0 provisional, 0 unregistered, 0 inconclusive, 1 bad.\n"
+command = [os.environ["PROGRAM"], "--list", HOLD, "--again"]
+for again, code, saved in [
+    ("out.txt", 1, ""),
+    ("/dev/null", 6, ""),
+    ("/dev/stdout", 6, "12\n"),
+    ("/dev/fd/1", 6, "12\n"),
+]:
+    with open("out.txt", "w") as out:
+        ended = subprocess.run(command + [again], stdout=out, stderr=subprocess.PIPE, timeout=20)
+    assert ended.returncode == code and (b"changed" in ended.stderr) == (code == 1), ended
+    assert pathlib.Path("out.txt").read_text() == report + saved, again
+
+# So is a pipe.
+ended = subprocess.run(command + ["/dev/stderr"], capture_output=True, text=True, timeout=20)
+assert (ended.returncode, ended.stdout, ended.stderr) == (6, report, "12\n"), ended
+
 # Far more animals than any shelter has.
 code, stdout, stderr = finish(start(["silent", "even"], list_of(50_000), "3s"))
 assert (code, stderr) == (6, "") and stdout.count("\n\n") == 50_000, (code, stderr)
