@@ -27,6 +27,8 @@ None.
 12. A skipped registry keeps its rank and is a missing answer. So a run with `--skip` never says
     UNREGISTERED, and a match below a skipped registry is provisional.
 13. Two columns with a tab between them are never joined into one chip number.
+14. No animal leaves my list unsearched because of a repeated option, a line ending or a change made
+    during the search.
 
 ## Other rules
 - A chip number has 15 digits, 9 digits or 10 hexadecimal characters. No other form is accepted,
@@ -93,6 +95,10 @@ None.
 - If the disk fails once the `--again` file has been replaced, the old one is put back, so it has to
   be readable. If the disk won't take that either, the new one stays, whole. The exit code is still
   1, and a message says that the file may have been replaced.
+- If the `--again` file can't be read at the start, the list is still searched and reported, but
+  nothing is saved, and the exit code is 1.
+- For `--again`, names such as /dev/stdout and /dev/fd/3 are devices, even if the shell has sent them
+  to a file. A file that becomes a pipe, a device or a folder has changed, and so has the reverse.
 - The reason given for a skipped registry is `it was skipped`.
 - The names given to `--skip` are checked after the file of registries and before a list is read, so
   even an empty list is refused for them. Only the first unknown name is shown.

@@ -427,8 +427,8 @@ test "if just the last sync fails, the old file is put back" {
 
 // ## A file that changes during the run
 
-const file_changed = "chipsearch: the unsettled lines weren't saved, because the --again file "
-  + "changed during the run\n"
+const file_changed =
+  "chipsearch: the unsettled lines weren't saved, because the --again file has changed\n"
 
 test "an animal that's added during a run stays on the list" {
   script("National", 1, [listed])
@@ -494,24 +494,27 @@ test "of several runs that save to one file at once, one does and the others say
 
 test "a line that's added at any step is kept, but for the instant before the file is replaced" {
   with_list(["National"], "", () => {
-    var lost_at = List<Int>(), operation = 1
+    var lost_at = List<Int>(), operation = 1, rename_at = 0
     loop {
       write_file("hold.txt", list_of(1))
-      (_, added) = sim.pause_at_file_operation(
+      (_, found) = sim.pause_at_file_operation(
         operation,
         1m,
         () => run_command("--list hold.txt --again hold.txt"),
-        _ => write_file(
-          "hold.txt",
-          ((read_file("hold.txt") else panic("it's never gone")).bytes) + "12\n",
-        ),
+        _ => {
+          held = read_file("hold.txt") else panic("it's never gone")
+          write_file("hold.txt", "{held}12\n")
+          held
+        },
       )
-      if added is none { break }
+      if found is none { break }
+      if found == list_of(1) { rename_at = operation }
       if read_file("hold.txt")?.ends_with("12\n") != true { lost_at.push(operation) }
       operation += 1
     }
 
-    expect lost_at.size <= 1
+    // The library's last look at the file is five operations before its rename.
+    expect rename_at > 5 and lost_at.all(at => rename_at - 5 < at <= rename_at)
   })
 }
 

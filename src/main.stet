@@ -8,6 +8,7 @@ import sockets
 import tasks
 import time
 import unix
+import ./again_file
 import ./batch
 import ./chip
 import ./entry
@@ -194,6 +195,10 @@ fn search_list(list: Path?, again: Path?, skipped: [Text], deadline: Duration) -
     (:unreadable(e), none) => io.report(bad_input, "chipsearch: the list couldn't be read: {e}")
     (:unreported(e), none) =>
       io.report(output_lost, "chipsearch: the result couldn't be written: {e}")
+    (:unsaved(e), none) if e.reason is :changed => io.report(
+      output_lost,
+      "chipsearch: the unsettled lines weren't saved, because the --again file has changed",
+    )
     (:unsaved(e), none) =>
       io.report(output_lost, "chipsearch: the unsettled lines couldn't be saved: {e}")
     (:interrupted, none) => panic("only a signal cancels the report")
@@ -225,13 +230,20 @@ fn work_through(
   }
 
   // Nothing is saved until the whole report is written, and then just its unsettled lines are.
-  claim if result is :finished(_) and again is not none { save_or_restore returned _ }
-  claim never uses files except [files.read, save_or_restore]
-  claim before save_or_restore(file, saved) {
+  claim if result is :finished(_) and again is not none { again_file.save returned _ }
+  claim never uses files except [files.read, again_file.save]
+  claim before again_file.save(file, _, saved) {
     again == file
       and any batch.run(_, _, _) returned entries { saved == entry.unsettled_lines(entries) }
   }
 
+  // The save is given the file's state from before the list was read.
+  claim before io.reader_or_stdin(_) { again is none or again_file.look_at returned _ }
+  claim before again_file.save(file, state, _) {
+    again_file.look_at.calls.size == 1 and again_file.look_at(file) returned (state)
+  }
+
+  target = again.map(file => (file, again_file.look_at(file)))
   contents = (io.reader_or_stdin(list).read_all()) catch e { return :unreadable(e) }
   entries = batch.run(registries, intake.parse(contents), deadline) catch e {
     return match e {
@@ -241,46 +253,14 @@ fn work_through(
   }
 
   // A save that's canceled may or may not have replaced the file, so it's too late to interrupt.
-  if again is some(file) {
-    tasks.uncanceled(forever, () => save_or_restore(file, entry.unsettled_lines(entries))) catch e {
+  if target is some((file, before)) {
+    unsettled = entry.unsettled_lines(entries)
+    tasks.uncanceled(forever, () => again_file.save(file, before, unsettled)) catch e {
       return :unsaved(e)
     }
   }
 
   :finished(entry.exit_code(entries))
-}
-
-// A save can fail at its last sync, when it has already replaced the file.
-fn save_or_restore(file: Path, contents: [u8]) {
-  claim never uses files except [files.read, io.save, io.remove]
-  claim if succeeds {
-    io.save(file, contents) returned _ and io.save.calls.size == 1 and io.remove never called
-  }
-
-  // The harm: it only ever puts back what was there.
-  claim before io.remove(removed, _) { removed == file and io.stat(file) returned none }
-  claim before io.save(path, saved, _) {
-    path == file
-      and (saved == contents
-        or any io.read(source, _) returned held { source == file and saved == held })
-  }
-
-  stat = io.stat(file)
-  if stat is some(found) and found.kind is not :file { return io.save(file, contents) }
-
-  previous = if stat is none { none } else { io.read(file) }
-  io.save(file, contents) catch e {
-    restore(file, contents, previous) catch _ {
-      fail io.Error { ..e, path: "{e.path} (which may have been replaced)" }
-    }
-
-    fail e
-  }
-}
-
-fn restore(file: Path, unwanted: [u8], previous: List<u8>?) {
-  if not io.exists(file) or io.read(file) != unwanted or previous == unwanted { return }
-  if previous is some(held) { io.save(file, held) } else { io.remove(file) }
 }
 
 fn end_by(signal: unix.SignalKind) -> u8 {
