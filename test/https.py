@@ -2,6 +2,7 @@
 # Tests the built program over HTTPS. The certificates are made afresh by the openssl command, and
 # SSL_CERT_FILE has the program trust this test's authority in place of the system's.
 import contextlib
+import json
 import os
 import signal
 import socket
@@ -48,8 +49,10 @@ class TlsServer(Server):
         return [f"https://localhost:{self.server_port}/{behavior}" for behavior in behaviors]
 
 
-def serve_tls(authority="authority", host="localhost", days=1, sends_close_notify=True):
-    server = TlsServer(("127.0.0.1", 0), TlsRegistries)
+def serve_tls(
+    authority="authority", host="localhost", days=1, sends_close_notify=True, handler=TlsRegistries
+):
+    server = TlsServer(("127.0.0.1", 0), handler)
     server.sends_close_notify = sends_close_notify
     port = server.server_port
     openssl(f"req {NEW_KEY} -subj /CN={host} -keyout {port}.key -out {port}.csr")
@@ -128,3 +131,28 @@ with socket.create_server(("127.0.0.1", PORT)) as listener:
 
 # Far more handshakes at once than any shelter needs.
 expect_result(at("unlisted") * 100, 4, "UNREGISTERED")
+
+
+class SlowDenials(TlsRegistries):
+    def handle(self):
+        with contextlib.suppress(OSError):  # A canceled call ends with a reset.
+            super().handle()
+
+    def do_GET(self):
+        time.sleep(0.2)
+        body = json.dumps({"chip": self.path.split("/")[-1], "status": "no_record"}).encode()
+        self.reply(body, len(body))
+
+
+# These registries are due 320 calls at once, so the program runs short of open files.
+urls = serve_tls(handler=SlowDenials).at(*range(40))
+with open("registries.json", "w") as file:
+    json.dump([{"name": url, "url": url} for url in urls], file)
+with open("hold.txt", "w") as file:
+    file.writelines(f"{pet:015}\n" for pet in range(60))
+
+command = 'ulimit -n 256 && exec "$PROGRAM" --list hold.txt --again hold.txt --deadline 30s'
+ended = subprocess.run(command, shell=True, capture_output=True, text=True, timeout=50)
+total = "Total 60: 0 match, 0 provisional, 60 unregistered, 0 inconclusive, 0 bad.\n"
+assert ended.returncode == 0 and ended.stdout.endswith(total), (ended.stdout[-300:], ended.stderr)
+assert os.path.getsize("hold.txt") == 0
