@@ -34,3 +34,21 @@ test "what goes wrong after a status doesn't change whether it's retried" {
   )
   expect is_retried(damaged) == is_retried(web.reply(status))
 }
+
+test "a call that isn't sent is retried if a shortage or the network may be why" {
+  cause: web.NotSent = each(:too_many, :tls_unavailable, :refused(:other), :peer_closed, :timed_out)
+  expect is_retried(:not_sent(cause))
+}
+
+test "it isn't retried if a certificate or a rule forbids it" {
+  cause: web.NotSent = each(
+    :untrusted(:chain),
+    :untrusted(:wrong_host),
+    :untrusted(:expired_or_not_yet_valid),
+    :wrong_fingerprint,
+    :needs_client_certificate,
+    :tls_mismatch,
+    :denied,
+  )
+  expect not is_retried(:not_sent(cause))
+}
