@@ -47,6 +47,8 @@ None.
   retried, even if their reply is cut off. Nor is an untrusted certificate, or a 200 reply that's
   over 16 MiB or unreadable, unless that last one gave no length and so may have been cut off.
   Redirects aren't followed.
+- Running short of open files is a brief failure, over HTTP or HTTPS. So is anything else that keeps
+  TLS from starting on this machine, since the two can't be told apart.
 - An Age has to be digits alone, so `+5`, `5.0` and `0, 5` make a "no record" old. An old one is
   retried even if it also gives details, but not if it's about another chip.
 - The reason for an old "no record" is `its reply was an old copy from a cache`. If a backup call

@@ -141,6 +141,7 @@ fn may_be_brief(sent: web.SendResult, answer: Answer) -> Bool {
     :response(response) => is_brief_status(response.status)
     :truncated(status, _) => status == 200 or is_brief_status(status)
     :too_large(status, _) => is_brief_status(status)
+    :not_sent(:tls_unavailable) => true  // A handshake that's short of open files ends so too.
     :not_sent(cause) => not cause.is_lasting()
     :lost(_) | :timed_out => true
     :invalid(_) | :canceled(_) => false

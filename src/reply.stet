@@ -105,6 +105,11 @@ pub fn read(sent: web.SendResult, chip: Chip) -> Answer {
     every age in stated_ages(sent) { value_of_digits(age, 10) <= 60 }
   }
 
+  // The client's own words would be that TLS is turned off, which it never is here.
+  if sent is :not_sent(:tls_unavailable) {
+    return :missing("not sent, because TLS couldn't start, perhaps for lack of open files")
+  }
+
   :response(response) = sent else return :missing(sent.describe())
 
   // A 404 isn't "no record", since a wrong address or a proxy gives one for every chip.
