@@ -1,7 +1,9 @@
 # Notes
 
 ## Open questions about the spec
-None.
+- **Should a form feed, a vertical tab, U+0085, U+2028 or U+2029 end a list's line?** They're taken
+  not to, since only carriage returns and line feeds are named. So an animal that follows one in a
+  label is part of that label, and isn't searched.
 
 ## Rules that must always hold
 1. A chip is called unregistered only when every registry has clearly said that it has no record of
@@ -51,11 +53,12 @@ None.
   TLS from starting on this machine, since the two can't be told apart.
 - An Age has to be digits alone, so `+5`, `5.0` and `0, 5` make a "no record" old. An old one is
   retried even if it also gives details, but not if it's about another chip.
+- Only an Age header says how old a reply is. A Date, a Warning or a trailer doesn't.
 - The reason for an old "no record" is `its reply was an old copy from a cache`. If a backup call
   got one, that's added to the reason that the registry's other calls gave. A backup's other
   failures aren't reported.
 - A reply needn't give its length. It counts if its JSON is whole when the server hangs up, even
-  without TLS's close_notify.
+  without TLS's close_notify, but not if the connection is reset.
 - Retries wait 100 ms, doubling to 1 s, less a random part of up to half. A longer Retry-After is
   obeyed by retries and backup calls alike, whichever call it was given to. A registry is given up
   on as soon as its next wait would pass the deadline, so retries may stop up to 1 s early.
@@ -78,8 +81,10 @@ None.
 - An interrupted search gives no result, even if it had found a match.
 - SIGTERM and SIGHUP act as Ctrl-C does. The program then ends by the signal that it received.
 - Control characters in a registry's text are shown as U+FFFD.
-- A Retry-After holds back the other chips in a list whatever reply it came with, even a clear one.
-  Calls that are already open go on.
+- A Retry-After holds back the other chips in a list, even if it came with a clear reply. Calls that
+  are already open go on.
+- A Retry-After isn't seen on a 200 reply that's cut off. And in spite of one, a call that's dropped
+  on a reused connection is made again at once.
 - Retries and first calls take a registry's free places by turns, so that neither a long list nor a
   few failing chips can keep the other kind waiting until the deadline.
 - A call's 2 s before a backup start when it's made, and not while it waits its turn. If a retry
@@ -90,8 +95,8 @@ None.
 - Each line of a repeated chip is counted in the total, and saved if it's unsettled. Bad numbers are
   never called the same chip.
 - If an entry can't be written, the list's remaining calls are canceled.
-- Once a list's total has been written, an interrupt is too late. The `--again` file is still saved,
-  and the exit code is the list's.
+- Once a list's total has been written, an interrupt leaves 2 s for the `--again` file to be saved,
+  and the exit code is then the list's. A slower save is killed, and leaves the old file or the new.
 - `--again` can't be `-`, the file of registries or a folder that holds that file. Those exit with 2
   before any call. For the last two, the message is that the file of registries can't be read.
 - If the disk fails once the `--again` file has been replaced, the old one is put back, so it has to

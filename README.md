@@ -51,6 +51,12 @@ entries are settled. The exit code is 0 if all are, and otherwise 6.
 `--again FILE` replaces FILE with the unsettled lines, to be tomorrow's list. FILE is left as it was
 after Ctrl-C, or if it or the report can't be written, which exits with 1.
 
+If FILE no longer holds what it held just before the list was read, or has appeared or gone, it's
+left as it's found. The report is whole, the exit code is 1, and a message says that it has changed.
+So if you add an animal during a run, run the list again. **A change at the instant of saving can go
+unnoticed,** and is then lost, as is what an editor or a script later writes to the old file that it
+still has open. Pipes and devices aren't checked.
+
 One deadline covers the whole list, and a registry gets 8 calls at a time, apart from backups. If
 one that's working `couldn't be asked in time`, give the list a longer `--deadline`. With two
 registries, each chip takes about 13 KB of memory.
@@ -88,12 +94,38 @@ A "no record" counts only if each Age header that it has is a whole number of se
 Otherwise it's an old copy from a cache, and the registry is asked again. A match counts whatever
 its Age. A reply with no Age is taken as new, so a cache that hides its age can't be noticed.
 
+## Known limits
+REVIEWS.md has an example of each.
+
+A registered pet can be called UNREGISTERED if:
+- **A wrong number still has a chip's form,** as when 15 digits are cut off after 9 or 10, or a
+  comma is forgotten in `012*345*678 4`.
+- **Its chip is the second on a line.** All that follows the first comma is a label.
+- **A "no record" is stale or faulty, and shows it in another way** than by an Age header or a
+  detail: by an old Date, a Warning, a trailer, or a field such as `error` or `Owner`.
+- **One registry is listed twice in place of another,** under URLs such as `/a/b` and `/a//b`.
+
+An owner can be missed, with a result that's left unsettled, if a registry:
+- never answers about eight chips, which keeps those below them from being asked, on each run
+- loses the first call, and takes over 4 s to answer, with the default deadline
+- gives `chip` as a JSON number, or resets the connection after a reply with no stated length
+- sends a reply twice, so that the copy is read as the next chip's.
+
+Also:
+- **A failed command in a pipe looks like an empty list,** so `--list - --again hold.txt` then
+  empties hold.txt and exits with 0.
+- **An old match from a cache is a plain MATCH,** though the owner may have changed.
+- **Ctrl-C after the total kills a save that takes over 2 s more.** The `--again` file may be the old
+  one or the new, and a hidden file may be left beside it.
+- **A registry may be called during its Retry-After,** if that came with a 200 reply that was cut
+  off, or if it drops a call on a reused connection.
+
 ## What's proved
 For each chip:
 - **The number.** The search is for the number that was given, with no digit lost, added or changed.
-  Spaces, dashes, dots and asterisks are dropped, and so are tabs and line breaks, but not no-break
-  spaces between digits. It's a good number exactly when what's left is 15 digits, 9 digits or 10
-  hexadecimal characters.
+  Spaces of any kind, dashes, dots and asterisks are dropped. Tabs and line breaks are dropped only
+  before or after it, so they never join two columns. It's a good number exactly when what's left is
+  15 digits, 9 digits or 10 hexadecimal characters.
 - **The registries.** Each one in your file counts in the result, at its own rank and under its own
   name. Any call to it goes to its own address.
 - **A registry is skipped** exactly when its name was given to `--skip`. It then gets no call and
@@ -118,20 +150,23 @@ For each chip:
 
 For a list:
 - **No line that was read is lost.** A finished run has one entry for each line that isn't blank.
-  It prints them in order, and then the total.
+  It prints them in order, and then the total. No line has a carriage return or a line feed in it.
 - **Each chip is searched by the rules above,** and its result is stored under its number. A line
   shows the result that's fetched for its own chip, worded as it would be alone.
 - **The exit code** is 0 or 6 only if the whole report was written and any `--again` file was saved.
   It's then 0 exactly when every entry is settled.
 - **What's saved** is exactly the unsettled lines that were read, in order, and only after the whole
-  report. So a line that's added to the `--again` file during the run is lost.
+  report. What was found to be a file, or missing, before the list was read is only written by a
+  library call that's told to expect what was found then.
 
 ### Where the proofs stop
 - **Reading the input is only tested.** The proofs start from what was read from the command line,
   the file of registries and each reply. For a reply, that's whether it came whole, its headers, its
   chip number, whether it says "registered" or "no record", and its details.
 - **Finding a list's numbers is only tested:** where a line ends, whether it's blank, and which part
-  of it is the number. REVIEWS.md has lists in which an animal's own number isn't searched.
+  of it is the number.
+- **That a change to the `--again` file is noticed is only tested,** as is telling a file from a pipe
+  or a device.
 - **That a registry is called, and given its time to reply, is only tested.** The proofs say what a
   result means, and would allow giving up too soon or refusing good input. They say nothing about
   time, so it's also only tested that the search stops when the rule says to.
@@ -141,7 +176,8 @@ For a list:
 ## What's only tested
 The deadline, retries (including those after an old "no record"), backup calls, Retry-After,
 canceling, which signals interrupt and how soon, the rest of the report's words (including how a
-match is printed), exit codes 1 and 2, refusing a registry's bad or repeated URL, and HTTPS.
+match is printed), exit codes 1 and 2, refusing a repeated option or a registry's bad or repeated
+URL, HTTPS, and running short of open files.
 
 For a list, there are also the headings, what's printed for a bad number, the total's counts,
 searching a repeated chip once, the order and number of calls to a registry, sharing a Retry-After,
