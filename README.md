@@ -149,8 +149,10 @@ For each chip:
   result, wasn't interrupted, and had its report written. (`--help` also exits with 0.)
 
 For a list:
+- **A line ends at a line feed or a carriage return,** as described above, and has neither in it.
+  Splitting the list into lines drops only those, and a byte-order mark at its start.
 - **No line that was read is lost.** A finished run has one entry for each line that isn't blank.
-  It prints them in order, and then the total. No line has a carriage return or a line feed in it.
+  It prints them in order, and then the total.
 - **Each chip is searched by the rules above,** and its result is stored under its number. A line
   shows the result that's fetched for its own chip, worded as it would be alone.
 - **The exit code** is 0 or 6 only if the whole report was written and any `--again` file was saved.
@@ -163,8 +165,8 @@ For a list:
 - **Reading the input is only tested.** The proofs start from what was read from the command line,
   the file of registries and each reply. For a reply, that's whether it came whole, its headers, its
   chip number, whether it says "registered" or "no record", and its details.
-- **Finding a list's numbers is only tested:** where a line ends, whether it's blank, and which part
-  of it is the number.
+- **Finding a list's numbers is only tested:** whether a line is blank, and which part of it is the
+  number.
 - **That a change to the `--again` file is noticed is only tested,** as is telling a file from a pipe
   or a device.
 - **That a registry is called, and given its time to reply, is only tested.** The proofs say what a
