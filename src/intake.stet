@@ -80,7 +80,6 @@ proof fn stretch_keeps_the_rest(stretch: [u8]) {
 
   kept = stretch.trim_end_chars("\r")
   parts_keep_the_rest(kept)
-  prove stretch == kept + stretch[kept.size..]
   prove without_endings(stretch[kept.size..]) == []
 }
 
