@@ -158,8 +158,9 @@ For a list:
 - **The exit code** is 0 or 6 only if the whole report was written and any `--again` file was saved.
   It's then 0 exactly when every entry is settled.
 - **What's saved** is exactly the unsettled lines that were read, in order, and only after the whole
-  report. What was found to be a file, or missing, before the list was read is only written by a
-  library call that's told to expect what was found then.
+  report. If the `--again` file was found to be a file, or missing, before the list was read, it's
+  saved on the condition that it's still as it was then. A failed save is undone on the condition
+  that the file holds just the new lines.
 
 ### Where the proofs stop
 - **Reading the input is only tested.** The proofs start from what was read from the command line,
@@ -167,8 +168,8 @@ For a list:
   chip number, whether it says "registered" or "no record", and its details.
 - **Finding a list's numbers is only tested:** whether a line is blank, and which part of it is the
   number.
-- **That a change to the `--again` file is noticed is only tested,** as is telling a file from a pipe
-  or a device.
+- **That a change to the `--again` file is noticed is only tested,** since a library checks those
+  conditions. So is telling a file from a pipe or a device.
 - **That a registry is called, and given its time to reply, is only tested.** The proofs say what a
   result means, and would allow giving up too soon or refusing good input. They say nothing about
   time, so it's also only tested that the search stops when the rule says to.
