@@ -53,9 +53,7 @@ after Ctrl-C, or if it or the report can't be written, which exits with 1.
 
 If FILE no longer holds what it held just before the list was read, or has appeared or gone, it's
 left as it's found. The report is whole, the exit code is 1, and a message says that it has changed.
-So if you add an animal during a run, run the list again. **A change at the instant of saving can go
-unnoticed,** and is then lost, as is what an editor or a script later writes to the old file that it
-still has open. Pipes and devices aren't checked.
+So if you add an animal during a run, run the list again. Pipes and devices aren't checked.
 
 One deadline covers the whole list, and a registry gets 8 calls at a time, apart from backups. If
 one that's working `couldn't be asked in time`, give the list a longer `--deadline`. With two
@@ -95,30 +93,47 @@ Otherwise it's an old copy from a cache, and the registry is asked again. A matc
 its Age. A reply with no Age is taken as new, so a cache that hides its age can't be noticed.
 
 ## Known limits
-REVIEWS.md has an example of each.
+A registered pet can be called UNREGISTERED in these ways:
+- **A wrong number still has a chip's form.** 15 digits that are cut off after 9 or 10 are a good
+  number. So is `012*345*678 4`, where the comma before kennel 4 was forgotten, and 0123456784 is
+  searched for.
+- **Its chip is the second on a line.** All that follows the first comma is a label, so only the
+  first number in `012345678,985112345678901` is searched for.
+- **A stale or faulty "no record" can pass as clear.** Only an Age header or a detail spoils one. It
+  still counts if it has an old Date, a Warning header, an Age in a trailer, or a field such as
+  `"error": "database unavailable"` or `"Owner"` with a capital.
+- **One registry can be listed twice in place of another.** URLs that end in `/a/b` and `/a//b` are
+  taken for two registries, so the mistake isn't noticed.
 
-A registered pet can be called UNREGISTERED if:
-- **A wrong number still has a chip's form,** as when 15 digits are cut off after 9 or 10, or a
-  comma is forgotten in `012*345*678 4`.
-- **Its chip is the second on a line.** All that follows the first comma is a label.
-- **A "no record" is stale or faulty, and shows it in another way** than by an Age header or a
-  detail: by an old Date, a Warning, a trailer, or a field such as `error` or `Owner`.
-- **One registry is listed twice in place of another,** under URLs such as `/a/b` and `/a//b`.
+An animal can leave the list without being searched for:
+- **Only a line feed or a carriage return ends a line.** An animal that follows a form feed or
+  U+2028 in a label is part of that label, and isn't searched. The same goes for a vertical tab,
+  U+0085 and U+2029.
+- **A change at the instant of saving can go unnoticed,** and is then lost. So is what an editor or
+  a script later writes to the old `--again` file that it still has open.
+- **A failed command in a pipe looks like an empty list.** With its mistyped name,
+  `cat hodl.txt | chipsearch --list - --again hold.txt` empties hold.txt and exits with 0.
 
-An owner can be missed, with a result that's left unsettled, if a registry:
-- never answers about eight chips, which keeps those below them from being asked, on each run
-- loses the first call, and takes over 4 s to answer, with the default deadline
-- gives `chip` as a JSON number, or resets the connection after a reply with no stated length
-- sends a reply twice, so that the copy is read as the next chip's.
+An owner can be missed, though the result is then left unsettled:
+- **An HTTPS list that runs short of open files can be left INCONCLUSIVE.** Retries can use up the
+  deadline, or a good certificate can be reported as untrusted and not retried. With 40 registries,
+  60 chips, a limit of 256 open files and a 30s deadline, that happened in 6 of 256 runs, most of
+  them on a busy machine. Raise the limit, as with `ulimit -n 4096`, and run the list again.
+- **Eight chips that a registry never answers about keep it from being asked about those below
+  them.** `--again` keeps the order of the lines, so that happens on each run.
+- **A slow registry isn't heard if the first call to it is lost.** With the default deadline, no
+  backup call stays open for more than 4 s.
+- **Some matches can't be read.** That's so if `chip` is a JSON number, or if the reply has no
+  stated length and the registry then resets the connection.
+- **A reply that's sent twice can be read as the next chip's,** on a reused connection. That chip
+  then gets `its reply was about another chip`, and isn't retried.
 
-Also:
-- **A failed command in a pipe looks like an empty list,** so `--list - --again hold.txt` then
-  empties hold.txt and exits with 0.
+There are three other limits:
 - **An old match from a cache is a plain MATCH,** though the owner may have changed.
 - **Ctrl-C after the total kills a save that takes over 2 s more.** The `--again` file may be the old
   one or the new, and a hidden file may be left beside it.
-- **A registry may be called during its Retry-After,** if that came with a 200 reply that was cut
-  off, or if it drops a call on a reused connection.
+- **A registry may be called during its Retry-After.** One that comes with a 200 reply that's cut off
+  isn't seen. And a call that's dropped on a reused connection is made again at once.
 
 ## What's proved
 For each chip:

@@ -145,6 +145,10 @@ class SlowDenials(TlsRegistries):
 
 
 # These registries are due 320 calls at once, so the program runs short of open files.
+#
+# This check can meet a known limit in README.md, and fail with INCONCLUSIVE entries: retries can use
+# up the deadline, or a good certificate can be reported as untrusted. That happened in 6 of 256
+# runs, most of them on a busy machine.
 urls = serve_tls(handler=SlowDenials).at(*range(40))
 with open("registries.json", "w") as file:
     json.dump([{"name": url, "url": url} for url in urls], file)
