@@ -10,7 +10,7 @@ import ./fake_registries {
   Registries, Reply, call_seconds, calls_to, come_back_at, come_back_in, dropped, forbidden, listed,
   names, not_listed, script, set_usual, silence, slack, unavailable,
 }
-import ./reports { Report, alone, interrupted, match_lines, refused, skipped }
+import ./reports { Report, alone, connection_refused, interrupted, match_lines, refused, skipped }
 import ./scenes {
   named_url, number, search_taking, search_with, with_chip_listed_at, with_first_replying,
 }
@@ -738,19 +738,18 @@ test "a faulty list of registries is refused whole" {
 }
 
 test "names may differ by case alone, and a refused connection is named as the reason" {
-  refusal = "not sent, because the connection failed: connection refused"
   (scanned, plain, entries, gaps): (Text, Text, List<Text>, Text) = each(
     (
       "0a1b-2c3d-4e",
       "0A1B2C3D4E",
       [named_url("National", "http://127.0.0.1:1")],
-      "  National: {refusal}\n",
+      connection_refused("National"),
     ),
     (
       "012*345*678",
       "012345678",
       [named_url("City", "http://127.0.0.1:1/a"), named_url("city", "http://127.0.0.1:1/b")],
-      "  City: {refusal}\n  city: {refusal}\n",
+      connection_refused("City") + connection_refused("city"),
     ),
   )
   with_chip_listed_at([], () => {

@@ -1,7 +1,7 @@
 // What the program is expected to print. These words are written out apart from those in
 // report.stet and entry.stet, which they check, so don't share any with them.
 import server/scenarios { CommandResult }
-import ./scenes { number }
+import ./scenes { number, number_of }
 
 // `gaps` has a line for each registry that didn't answer.
 pub type Report =
@@ -11,6 +11,10 @@ pub type Report =
   | inconclusive(gaps: Text)
 
 pub fn skipped(registry: Str) -> Text { "  {registry}: it was skipped\n" }
+
+pub fn connection_refused(registry: Str) -> Text {
+  "  {registry}: not sent, because the connection failed: connection refused\n"
+}
 
 pub fn match_lines(registry: Str, chip: Str = number) -> Text {
   "chip {chip} is registered with {registry}.\n"
@@ -32,6 +36,20 @@ pub fn alone(report: Report, chip: Str = number) -> CommandResult {
   }
 
   CommandResult { exit_code, stdout }
+}
+
+// The report on a chip after `refuse_connections`.
+pub fn unreachable(chip: Str, ranking: [Text]) -> Text {
+  alone(:inconclusive(ranking.map(name => connection_refused(name)).join("")), chip).stdout
+}
+
+// A pet's entry in the report on a list that `list_of` made.
+pub fn entry_for(pet: Int, report: Report) -> Text {
+  "Line {pet}\n{alone(report, number_of(pet)).stdout}\n"
+}
+
+pub fn entries_for(first: Int, last: Int, report: Report) -> Text {
+  List.filled_by(last - first + 1, index => entry_for(first + index, report)).join("")
 }
 
 pub fn refused(message: Str) -> CommandResult {
