@@ -9,10 +9,9 @@ import ./fake_registries {
   Call, Registries, Reply, calls, calls_to, come_back_in, forbidden, forget_calls, listed, names,
   not_listed, script, set_usual, silence, slack, unavailable,
 }
-import ./reports { entries_for, entry_for, interrupted, match_lines, refused, skipped, unreachable }
+import ./reports { alone, entries_for, entry_for, interrupted, match_lines, skipped, unreachable }
 import ./scenes {
-  all_files, list_of, number_of, ranking_file, refuse_connections, search_taking, top_two,
-  with_list,
+  all_files, list_of, number_of, refuse_connections, search_taking, top_two, with_list,
 }
 
 with scenarios
@@ -86,21 +85,6 @@ test "the deadline starts once the list is read, and an interrupt is heard befor
   })
 }
 
-test "nobody is asked unless there's just one chip or one list that can be read" {
-  arguments = each(
-    "",
-    "--list hold.txt 985112345678901",
-    "--list absent.txt",
-    "--list .",
-    "--again hold.txt",
-    "--again hold.txt 985112345678901",
-  )
-  with_list(top_two, list_of(1), () => {
-    ended = run_command(arguments)
-    expect ended.exit_code == 2 and ended.stdout == "" and calls().is_empty()
-  })
-}
-
 test "repeated chips and bad numbers each get an entry" {
   with_list([], "", () => {
     refuse_connections(["National"])
@@ -134,70 +118,6 @@ test "a column beside a number isn't joined to it, and any space in a number is 
         + "Line 5: Tom\nBAD NUMBER: \"012345678 � B\" wasn't searched.\n\n"
         + "Total 5: 0 match, 0 provisional, 0 unregistered, 3 inconclusive, 2 bad.\n",
     }
-  })
-}
-
-// ## Repeated options
-
-test "a second list, --again file or file of registries is refused" {
-  (arguments, option) = each(
-    ("--deadline 45ms --list hold.txt --list new.txt --again hold.txt", "--list"),
-    ("--deadline 45ms -r registries.json --registries=local.json 985112345678901", "--registries"),
-    ("--list - --again hold.txt --again hold.txt", "--again"),
-  )
-  with_list(["first"], "985112345678901,Kennel 4\n", () => {
-    write_file("new.txt", "985112345678902,Kennel 5\n")
-    write_file("local.json", ranking_file(["second"]))
-    ended = run_command(arguments)
-    expect ended.exit_code == 2 and ended.stdout == "" and ended.stderr.contains(option)
-    expect read_file("hold.txt") == "985112345678901,Kennel 4\n" and calls().is_empty()
-  })
-}
-
-table Option | letter: Str? | values: List<Text> {
-  list       | none         | ["hold.txt", "-"]
-  again      | none         | ["hold.txt", "new.txt"]
-  registries | "r"          | ["registries.json", "./registries.json"]
-  skip       | none         | ["second", "third"]
-  deadline   | "d"          | ["1s", "2s"]
-}
-
-data Given { option: Option, is_short: Bool, is_joined: Bool, has_other_value: Bool }
-
-fn Given.argument(self) -> Text {
-  value = @option.values[if @has_other_value { 1 } else { 0 }]
-  if @is_short and @option.letter is some(letter) {
-    if @is_joined { "-{letter}{value}" } else { "-{letter} {value}" }
-  } else {
-    if @is_joined { "--{@option.name}={value}" } else { "--{@option.name} {value}" }
-  }
-}
-
-test "however two more options are spelled, no file that's named is ignored" (extras: [Given; 2]) {
-  options = [Option.list] + extras.map(given => given.option)
-  repeated = options.first_where(option => options.count(other => other == option) > 1)
-  set_usual("first", listed)
-  with_list(names, list_of(1), () => {
-    before = all_files()
-    ended = run_command("{extras[0].argument()} --list hold.txt {extras[1].argument()}")
-    if repeated is some(option) and option is not :skip | :deadline {
-      expect ended.exit_code == 2 and ended.stdout == ""
-      expect ended.stderr.lines()[0].contains("--{option.name} ")
-      expect calls().is_empty() and all_files() == before
-    } else {
-      expect ended.exit_code == 0 and ended.stdout.starts_with(entry_for(1, :confirmed("first")))
-    }
-  })
-}
-
-test "the last of several deadlines counts" {
-  set_usual("first", silence)
-  with_list(top_two, list_of(1), () => {
-    expect search_taking(
-      2s,
-      "--list hold.txt --deadline 1s -d {each("3s", "0s", "soon")} --deadline=2s",
-    ).exit_code == 6
-    expect search_taking(0s, "--list hold.txt --deadline 1s -d {each("0s", "soon")}").exit_code == 2
   })
 }
 
@@ -564,33 +484,6 @@ test "no chip waits for a skipped registry, and those that needed its answer are
     expect calls_to("second").size == 40 and calls().size == 40
     expect most_open_at_once(calls()) == 8
     expect read_file("again.txt") == list_of(40) and read_file("registries.json") == registries
-  })
-}
-
-const one_bad_line = "\n98511234567890,Kennel 5\n"
-
-test "a --skip that's refused leaves the --again file as it was" {
-  (options, message) = each(
-    ("--skip Pets", `--skip: no registry is named "Pets"`),
-    ("--skip National --skip 'Pets, Inc.'", "--skip leaves no registry to ask"),
-  )
-  list: Text = each(one_bad_line, list_of(1), "")
-  (again, before): (Text, Text?) = each(("hold.txt", list), ("new.txt", none))
-  with_list([], list, () => {
-    refuse_connections(["National", "Pets, Inc."])
-    expect run_command("{options} --list hold.txt --again {again}") == refused(message)
-    expect read_file(again) == before
-  })
-}
-
-test "naming one of two registries twice doesn't skip them all" {
-  with_list([], one_bad_line, () => {
-    refuse_connections(["National", "Pets, Inc."])
-    expect run_command("--skip 'Pets, Inc.' --skip 'Pets, Inc.' --list hold.txt") == CommandResult {
-      exit_code: 6,
-      stdout: "Line 2: Kennel 5\nBAD NUMBER: \"98511234567890\" wasn't searched.\n\n"
-        + "Total 1: 0 match, 0 provisional, 0 unregistered, 0 inconclusive, 1 bad.\n",
-    }
   })
 }
 

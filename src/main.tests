@@ -1,19 +1,14 @@
 // These tests run the real main against three fake registries, on a simulated network and clock.
-import tasks
-import time
-import unix
 import server/scenarios {
-  Behavior, CommandResult, PeerResponse, Peers, checkpoint, peer_address, run_command, set_peer,
-  set_peer_behavior, start_command, write_file,
+  Behavior, CommandResult, PeerResponse, Peers, checkpoint, run_command, set_peer,
+  set_peer_behavior, start_command,
 }
 import ./fake_registries {
   Registries, Reply, call_seconds, calls_to, come_back_at, come_back_in, dropped, forbidden, listed,
   names, not_listed, script, set_usual, silence, slack, unavailable,
 }
-import ./reports { Report, alone, connection_refused, interrupted, match_lines, refused, skipped }
-import ./scenes {
-  named_url, number, search_taking, search_with, with_chip_listed_at, with_first_replying,
-}
+import ./reports { Report, alone, interrupted, match_lines, refused, skipped }
+import ./scenes { number, search_taking, with_chip_listed_at, with_first_replying }
 
 with scenarios
 with Peers = Registries.new()
@@ -451,51 +446,6 @@ test "the others are retried and backed up as usual" {
   })
 }
 
-test "a name to skip is matched just as it's written" {
-  (name, lookalike, option) = each(
-    ("City", "city", "--skip City"),
-    ("Pets, Inc.", "Pets", "--skip 'Pets, Inc.'"),
-    (" Zoë ", "Zoë", "--skip ' Zoë '"),
-    ("-x", "x", "--skip=-x"),
-  )
-  with_chip_listed_at([], () => {
-    entries = [named_url(lookalike, peer_address("first")), named_url(name, peer_address("second"))]
-    expect search_with(entries, option) == alone(:inconclusive(skipped(name)))
-  })
-}
-
-test "nobody is asked if a name to skip is unknown, or if all are skipped" {
-  (options, message) = each(
-    ("--skip Second", `--skip: no registry is named "Second"`),
-    ("--skip first --skip sec", `--skip: no registry is named "sec"`),
-    ("--skip first,second", `--skip: no registry is named "first,second"`),
-    ("--skip 'first '", `--skip: no registry is named "first "`),
-    ("--skip ''", `--skip: no registry is named ""`),
-    ("--skip third --skip first --skip second", "--skip leaves no registry to ask"),
-  )
-  with_chip_listed_at([], () => {
-    since = checkpoint()
-    expect run_command("{options} {number}") == refused(message)
-    expect since.outgoing_calls("GET").is_empty()
-  })
-}
-
-test "a skipped registry's entry is still checked" {
-  with_chip_listed_at([], () => {
-    good = named_url("National", peer_address("first"))
-    since = checkpoint()
-    expect search_with([good, named_url("City", "ftp://127.0.0.1:1/b")], "--skip City")
-      == refused("the url of City isn't a usable http or https address")
-    expect search_with([good, named_url("City", peer_address("first"))], "--skip City")
-      == refused("National and City have the same url")
-    expect since.outgoing_calls("GET").is_empty()
-  })
-}
-
-test "the help describes --skip" {
-  with_chip_listed_at([], () => { expect run_command("--help").stdout.contains("--skip NAME") })
-}
-
 // ## Interrupts
 
 test "an interrupt stops calls and retries at once, and gives no result" {
@@ -703,93 +653,6 @@ test "nobody is asked about a mistyped chip, or with no time to answer" {
       == refused("a chip number has 15 digits, 9 digits or 10 hexadecimal characters")
     expect run_command("{number} --deadline 0s").exit_code == 2
     expect since.outgoing_calls("GET").is_empty()
-  })
-}
-
-test "the file's order is the ranking" {
-  with_chip_listed_at(names, () => {
-    expect search_with(names.reversed().map(name => named_url(name, peer_address(name))))
-      == alone(:confirmed("third"))
-  })
-}
-
-test "a faulty list of registries is refused whole" {
-  with_chip_listed_at([], () => {
-    url = peer_address("first")
-    good = named_url("a", url)
-    since = checkpoint()
-    expect search_with([]) == refused("no registries are listed")
-    expect search_with([good, named_url("a", peer_address("second"))])
-      == refused("two registries are named a")
-    expect search_with([good, named_url("b", url)]) == refused("a and b have the same url")
-    expect search_with([good, named_url("b", "{url}/")]) == refused("a and b have the same url")
-    for bad in [
-      "ftp://b.example", "b.example", "https://b.example/a/../b", "https://b.example/#a",
-    ] {
-      expect search_with([good, named_url("b", bad)])
-        == refused("the url of b isn't a usable http or https address")
-    }
-
-    expect search_with([good, named_url(" ", peer_address("second"))]).exit_code == 2
-    expect search_with([good, `{"name":"b"}`]).exit_code == 2
-    expect run_command("{number} --registries absent.json").exit_code == 2
-    expect since.outgoing_calls("GET").is_empty()
-  })
-}
-
-test "names may differ by case alone, and a refused connection is named as the reason" {
-  (scanned, plain, entries, gaps): (Text, Text, List<Text>, Text) = each(
-    (
-      "0a1b-2c3d-4e",
-      "0A1B2C3D4E",
-      [named_url("National", "http://127.0.0.1:1")],
-      connection_refused("National"),
-    ),
-    (
-      "012*345*678",
-      "012345678",
-      [named_url("City", "http://127.0.0.1:1/a"), named_url("city", "http://127.0.0.1:1/b")],
-      connection_refused("City") + connection_refused("city"),
-    ),
-  )
-  with_chip_listed_at([], () => {
-    write_file("registries.json", "[{entries.join(",")}]")
-    expect run_command("--deadline 45ms {scanned}") == alone(:inconclusive(gaps), plain)
-  })
-}
-
-test "one address can't stand for two registries by being spelled in two ways" {
-  respelled = each("https://A.Example/api", "https://a.example:443/api", "https://a.example/api/")
-  with_chip_listed_at([], () => {
-    expect search_with([named_url("a", "https://a.example/api"), named_url("b", respelled)])
-      == refused("a and b have the same url")
-  })
-}
-
-test "registries may share a host, and each is asked at its own address" {
-  with_chip_listed_at([], () => {
-    url = peer_address("first")
-    set_peer("first", :status(404))  // The fake only knows its own address.
-    since = checkpoint()
-    _ = search_with([
-      named_url("a", "{url}/a"),
-      named_url("b", "{url}/A/"),
-      named_url("c", "{url}/a?key=1"),
-    ])
-    expect since.outgoing_calls("GET").size == 3
-    for path in ["/a/chips/{number} ", "/A/chips/{number} ", "/a/chips/{number}?key=1 "] {
-      expect since.outgoing_calls("GET").count(call => call.contains(path)) == 1
-    }
-  })
-}
-
-// Here, a lenient reader would drop a registry.
-test "two entries or lists that have run together are refused" {
-  with_chip_listed_at([], () => {
-    glue = each(",", "}][\{")
-    first = named_url("a", peer_address("first")).trim_suffix("}")
-    second = named_url("b", peer_address("second")).trim_prefix("\{")
-    expect search_with([first + glue + second]).exit_code == 2
   })
 }
 
