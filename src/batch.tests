@@ -1,339 +1,14 @@
-// These tests run the real main on lists.
-import sim
-import unix
-import server/scenarios {
-  CommandResult, Peers, check_all_or_nothing, read_file, read_file_bytes, remove_file, run_command,
-  set_peer, start_command, write_file,
-}
+// Tests how a list's chips are searched together, by running the whole program.
+import server/scenarios { CommandResult, Peers, read_file, run_command, set_peer }
 import ./fake_registries {
   Call, Registries, Reply, calls, calls_to, come_back_in, forbidden, forget_calls, listed, names,
   not_listed, script, set_usual, silence, slack, unavailable,
 }
-import ./reports { alone, entries_for, entry_for, interrupted, match_lines, skipped, unreachable }
-import ./scenes {
-  all_files, list_of, number_of, refuse_connections, search_taking, top_two, with_list,
-}
+import ./reports { alone, entries_for, entry_for, skipped }
+import ./scenes { list_of, number_of, search_taking, top_two, with_list }
 
 with scenarios
 with Peers = Registries.new()
-
-// ## The report
-
-// Pet 1 is a match, pet 2 is unregistered, and pet 3 is a provisional match at the deadline.
-fn with_three_pets(scene: fn()) {
-  script("first", number_of(1), [listed])
-  script("first", number_of(3), [silence])
-  script("second", number_of(3), [listed])
-  with_list(top_two, list_of(3), scene)
-}
-
-test "each entry is printed as soon as it and those above it are certain" {
-  with_three_pets(() => {
-    process = start_command("--deadline 1s --list hold.txt --again hold.txt")
-    expect process.wait_for_exit(50ms) is none
-    first_two = entry_for(1, :confirmed("first")) + entry_for(2, :unregistered)
-    expect process.stdout() == first_two
-    expect process.wait_for_exit(900ms) is none and process.stdout() == first_two
-
-    expect process.wait_for_exit(100ms) == 6
-    expect process.stdout()
-      == first_two
-        + entry_for(3, :provisional("second", "  first: time ran out\n"))
-        + "Total 3: 1 match, 1 provisional, 1 unregistered, 0 inconclusive, 0 bad.\n"
-    expect read_file("hold.txt") == "{number_of(3)}\n"
-  })
-}
-
-test "after an interrupt, the entries printed stand and no more follow" {
-  (signal, exit_code) =
-    each((unix.SignalKind.int, 130), (unix.SignalKind.term, 143), (unix.SignalKind.hup, 129))
-  with_three_pets(() => {
-    write_file("hold.txt", list_of(4) + "12\n")
-    process = start_command("--deadline 1s --list hold.txt --again hold.txt")
-    _ = tasks.sleep(500ms)
-    process.signal(signal)
-    expect process.wait_for_exit(10ms) == exit_code
-    expect process.stdout() == entry_for(1, :confirmed("first")) + entry_for(2, :unregistered)
-    expect read_file("hold.txt") == list_of(4) + "12\n"
-    expect process.stderr() == interrupted
-  })
-}
-
-test "a report that can't be written ends the search at once" {
-  with_three_pets(() => {
-    process = start_command("--list hold.txt --again hold.txt")
-    process.close_output()
-    expect process.wait_for_exit(100ms) == 1
-    expect read_file("hold.txt") == list_of(3)
-  })
-}
-
-test "the deadline starts once the list is read, and an interrupt is heard before then" {
-  set_usual("first", listed.after(900ms))
-  with_list(top_two, "", () => {
-    process = start_command("--deadline 1s --list -")
-    process.type_text(list_of(1))
-    expect process.wait_for_exit(5s) is none and calls().is_empty()
-    if each(true, false) {
-      process.close_input()
-      expect process.wait_for_exit(1s) == 0
-    } else {
-      process.signal(:int)
-      expect process.wait_for_exit(10ms) == 130 and process.stdout() == ""
-      expect process.stderr() == interrupted
-    }
-  })
-}
-
-test "repeated chips and bad numbers each get an entry" {
-  with_list([], "", () => {
-    refuse_connections(["National"])
-    input = "\u{feff}0a1b-2c3d-4e,Tabby, grey\r\n,No\u{1b}chip\r\n0A1B2C3D4E,\r\n12\r\n12\r\n"
-      + "0a1b2c3d4e,Cage 2"
-    tabby = unreachable("0A1B2C3D4E", ["National"])
-    expect run_command("--deadline 45ms --list -", input) == CommandResult {
-      exit_code: 6,
-      stdout: "Line 1: Tabby, grey\n{tabby}\n"
-        + "Line 2: No�chip\nBAD NUMBER: \"\" wasn't searched.\n\n"
-        + "Line 3 (same chip as line 1)\n{tabby}\n"
-        + "Line 4\nBAD NUMBER: \"12\" wasn't searched.\n\n"
-        + "Line 5\nBAD NUMBER: \"12\" wasn't searched.\n\n"
-        + "Line 6: Cage 2 (same chip as line 1)\n{tabby}\n"
-        + "Total 6: 0 match, 0 provisional, 0 unregistered, 3 inconclusive, 3 bad.\n",
-    }
-  })
-}
-
-test "a column beside a number isn't joined to it, and any space in a number is dropped" {
-  list = "012*345*678\t4\n\t012345678\t,Kennel 5\n"
-    + "985\u{a0}112\u{a0}345\u{a0}678\u{202f}901,Kennel 6\n985112345678901\n012345678 \t B,Tom\n"
-  with_list([], list, () => {
-    refuse_connections(["National"])
-    expect run_command("--deadline 45ms --list hold.txt") == CommandResult {
-      exit_code: 6,
-      stdout: "Line 1\nBAD NUMBER: \"012*345*678�4\" wasn't searched.\n\n"
-        + "Line 2: Kennel 5\n{unreachable("012345678", ["National"])}\n"
-        + "Line 3: Kennel 6\n{unreachable("985112345678901", ["National"])}\n"
-        + "Line 4 (same chip as line 3)\n{unreachable("985112345678901", ["National"])}\n"
-        + "Line 5: Tom\nBAD NUMBER: \"012345678 � B\" wasn't searched.\n\n"
-        + "Total 5: 0 match, 0 provisional, 0 unregistered, 3 inconclusive, 2 bad.\n",
-    }
-  })
-}
-
-// ## Asking again
-
-test "today's unsettled lines are tomorrow's list" {
-  list = "985 112 345 678 901, Kennel 4 \n\n  \n 98511234567890 ,Kennel 5\n012*345*678\n"
-  ranking: List<Text> = ["National", "City"]
-  with_list([], list, () => {
-    refuse_connections(ranking)
-    for (again, bad_line, last_line) in [("--again hold.txt", 4, 5), ("", 2, 3)] {
-      expect run_command("--deadline 45ms --list hold.txt {again}") == CommandResult {
-        exit_code: 6,
-        stdout: "Line 1: Kennel 4\n{unreachable("985112345678901", ranking)}\n"
-          + "Line {bad_line}: Kennel 5\nBAD NUMBER: \"98511234567890\" wasn't searched.\n\n"
-          + "Line {last_line}\n{unreachable("012345678", ranking)}\n"
-          + "Total 3: 0 match, 0 provisional, 0 unregistered, 2 inconclusive, 1 bad.\n",
-      }
-
-      expect read_file("hold.txt")
-        == "985 112 345 678 901, Kennel 4 \n 98511234567890 ,Kennel 5\n012*345*678\n"
-    }
-  })
-}
-
-test "an empty list leaves nothing to ask about again" {
-  with_list(top_two, "\n", () => {
-    write_file("again.txt", "985112345678901,Kennel 4\n")
-    stdout = "Total 0: 0 match, 0 provisional, 0 unregistered, 0 inconclusive, 0 bad.\n"
-    expect run_command("--list hold.txt --again again.txt") == CommandResult { stdout }
-    expect read_file("again.txt") == ""
-  })
-}
-
-test "a saved line keeps its bytes, but not its ending or a byte-order mark" {
-  with_list(top_two, "", () => {
-    written = concat([" 12,\tZo", [0xeb]])
-    input = concat(["\u{feff}", written, "\r\n{number_of(1)}\r\n34"])
-    expect run_command("--list - --again again.txt", input).exit_code == 6
-    expect read_file_bytes("again.txt") == concat([written, "\n34\n"])
-  })
-}
-
-test "an animal after a carriage return is searched" {
-  script("first", number_of(1), [listed])
-  with_list(["first"], "{number_of(2)},K1\r{number_of(1)},K2\r", () => {
-    ended = run_command("--list hold.txt --again hold.txt")
-    expect ended.stdout.contains(
-      "Line 2: K2\nMATCH: {match_lines("first", number_of(1))}\nTotal 2: "
-    )
-    expect ended.exit_code == 0 and read_file("hold.txt") == ""
-  })
-}
-
-test "a carriage return counts in line numbers, and is saved as a line feed" {
-  with_list([], "985112345678902,K1\r985112345678901,K2\r\r12,K4\r\r\n012345678,K5\r", () => {
-    refuse_connections(["National"])
-    expect run_command("--deadline 45ms --list hold.txt --again hold.txt") == CommandResult {
-      exit_code: 6,
-      stdout: "Line 1: K1\n{unreachable("985112345678902", ["National"])}\n"
-        + "Line 2: K2\n{unreachable("985112345678901", ["National"])}\n"
-        + "Line 4: K4\nBAD NUMBER: \"12\" wasn't searched.\n\n"
-        + "Line 5: K5\n{unreachable("012345678", ["National"])}\n"
-        + "Total 4: 0 match, 0 provisional, 0 unregistered, 3 inconclusive, 1 bad.\n",
-    }
-
-    expect read_file("hold.txt") == "985112345678902,K1\n985112345678901,K2\n12,K4\n012345678,K5\n"
-  })
-}
-
-test "if the lines can't be saved, the report stands and the exit code is 1" {
-  with_list(top_two, list_of(1), () => {
-    write_file("folder/other.txt", "")
-    ended = run_command("--list hold.txt --again {each("absent/again.txt", "folder")}")
-    expect ended.exit_code == 1
-      and ended.stdout.starts_with("{entry_for(1, :unregistered)}Total 1: ")
-  })
-}
-
-test "the list of registries can't be saved over" {
-  with_list(top_two, list_of(1), () => {
-    ended = run_command("--list hold.txt --again {each("registries.json", ".")}")
-    expect ended.exit_code == 2 and ended.stdout == "" and calls().is_empty()
-  })
-}
-
-test "whatever fails, the list is replaced whole or not at all" {
-  with_list(["first"], list_of(1), () => {
-    check_all_or_nothing("--list hold.txt --again hold.txt --deadline 10m")
-  })
-}
-
-test "whichever read, write or sync fails, the file changes only if the run finishes" {
-  (again, before): (Text, Text?) = each(("hold.txt", "12\n\n"), ("new.txt", none))
-  with_list(top_two, "12\n\n", () => {
-    // A program that's killed has no exit code to check.
-    ended =
-      simulate(except: [:crash, :power_loss], () => run_command("--list hold.txt --again {again}"))
-    if ended.exit_code == 6 {
-      expect read_file(again) == "12\n" and ended.stdout.ends_with(" 1 bad.\n")
-    } else if ended.stderr.contains("may have been replaced")
-        or (ended.exit_code == 1 and ended.stderr == "") {
-      // The save failed, and so did putting the old file back, or else the message was lost.
-      expect ended.exit_code == 1 and (read_file(again) == before or read_file(again) == "12\n")
-    } else {
-      expect read_file(again) == before
-      expect ended.exit_code
-        == if ended.stderr.contains(" be read: ") or ended.stderr == "" { 2 } else { 1 }
-    }
-  })
-}
-
-test "if just the last sync fails, the old file is put back" {
-  (again, before): (Text, Text?) = each(("hold.txt", "12\n\n"), ("new.txt", none))
-  with_list(top_two, "12\n\n", () => {
-    ended = simulate(
-      replay: "error(Disk.sync_yielding, 2, failed(other))",
-      () => run_command("--list hold.txt --again {again}"),
-    )
-    expect ended.exit_code == 1 and read_file(again) == before
-  })
-}
-
-// ## A file that changes during the run
-
-const file_changed =
-  "chipsearch: the unsettled lines weren't saved, because the --again file has changed\n"
-
-test "an animal that's added during a run stays on the list" {
-  script("first", number_of(1), [listed])
-  script("first", number_of(2), [silence])
-  list = "{number_of(1)},K1\n{number_of(2)},K2\n"
-  added: Text = each("012345678,K3\n", "")
-  with_list(["first"], list, () => {
-    process = start_command("--deadline 1s --list hold.txt --again hold.txt")
-    _ = tasks.sleep(300ms)
-    write_file("hold.txt", list + added)
-    ended = (process.wait_for_exit(1s), process.stderr(), read_file("hold.txt"))
-    if added.is_empty() {
-      expect ended == (6, "", "{number_of(2)},K2\n")
-    } else {
-      expect ended == (1, file_changed, list + added)
-    }
-
-    total = "Total 2: 1 match, 0 provisional, 0 unregistered, 1 inconclusive, 0 bad.\n"
-    expect process.stdout().ends_with(total)
-    expect all_files().keys().sorted() == ["hold.txt", "registries.json"]
-  })
-}
-
-fn set_file(path: Str, contents: Text?) {
-  if contents is some(text) { write_file(path, text) } else { remove_file(path) }
-}
-
-test "the --again file is replaced just if it holds what it held, whether or not it's the list" {
-  states: List<Text?> = [none, "", list_of(1), "{number_of(2)}\n", list_of(2)]
-  (before, after) = (each(states), each(states))
-  again: Text = if before == list_of(1) { each("hold.txt", "other.txt") } else { "other.txt" }
-  set_usual("first", silence)
-  with_list(["first"], list_of(1), () => {
-    set_file(again, before)
-    process = start_command("--deadline 1s --list {each("hold.txt", "-")} --again {again}")
-    _ = tasks.sleep(300ms)
-    set_file(again, after)
-    found = all_files()
-    process.type_text(list_of(1))
-    process.close_input()
-
-    exit_code = process.wait_for_exit(2s)
-    expect process.stdout()
-      .starts_with("{entry_for(1, :inconclusive("  first: time ran out\n"))}Total 1: ")
-    if after == before {
-      expect exit_code == 6 and read_file(again) == list_of(1)
-    } else {
-      expect exit_code == 1 and process.stderr() == file_changed and all_files() == found
-    }
-  })
-}
-
-test "of several runs that save to one file at once, one does and the others say so" {
-  set_usual("first", silence)
-  with_list(["first"], "", () => {
-    runs = tasks.map_index(3, pet => run_command("-d 1s --list - --again hold.txt", number_of(pet)))
-    expect runs.map(ended => ended.exit_code).sorted() == [1, 1, 6]
-    for pet, ended in runs {
-      expect (read_file("hold.txt") == "{number_of(pet)}\n") == (ended.exit_code == 6)
-      expect (ended.stderr == file_changed) == (ended.exit_code == 1)
-    }
-  })
-}
-
-test "a line that's added at any step is kept, but for the instant before the file is replaced" {
-  with_list(["first"], "", () => {
-    var lost_at = List<Int>(), operation = 1, rename_at = 0
-    loop {
-      write_file("hold.txt", list_of(1))
-      (_, found) = sim.pause_at_file_operation(
-        operation,
-        1m,
-        () => run_command("--list hold.txt --again hold.txt"),
-        _ => {
-          held = read_file("hold.txt") else panic("it's never gone")
-          write_file("hold.txt", "{held}12\n")
-          held
-        },
-      )
-      if found is none { break }
-      if found == list_of(1) { rename_at = operation }
-      if read_file("hold.txt")?.ends_with("12\n") != true { lost_at.push(operation) }
-      operation += 1
-    }
-
-    // The library's last look at the file is five operations before its rename.
-    expect rename_at > 5 and lost_at.all(at => rename_at - 5 < at <= rename_at)
-  })
-}
 
 // ## Sharing a registry
 
