@@ -2,8 +2,8 @@
 import sim
 import tasks
 import server/scenarios {
-  CommandResult, Peers, check_all_or_nothing, read_file, read_file_bytes, remove_file, run_command,
-  start_command, write_file,
+  CommandResult, Peers, check_all_or_nothing, main_host, read_file, read_file_bytes, remove_file,
+  run_command, start_command, write_file,
 }
 import ./fake_registries { Registries, calls, listed, script, set_usual, silence }
 import ./reports { entry_for, unreachable }
@@ -63,10 +63,28 @@ test "if the lines can't be saved, the report stands and the exit code is 1" {
   })
 }
 
+test "a folder isn't made for the --again file" {
+  with_list(["first"], "12,K1\n\n", () => {
+    before = all_files()
+    expect run_command("--list hold.txt --again absent/again.txt") == CommandResult {
+      exit_code: 1,
+      stdout: "Line 1: K1\nBAD NUMBER: \"12\" wasn't searched.\n\n"
+        + "Total 1: 0 match, 0 provisional, 0 unregistered, 0 inconclusive, 1 bad.\n",
+      stderr: "chipsearch: the unsettled lines couldn't be saved: "
+        + "\"absent/again.txt\": no such file or folder\n",
+    }
+
+    expect all_files() == before
+    main_host().edit_disk(disk => { expect not disk.folders.has("absent") })
+  })
+}
+
 test "the list of registries can't be saved over" {
   with_list(top_two, list_of(1), () => {
+    before = all_files()
     ended = run_command("--list hold.txt --again {each("registries.json", ".")}")
     expect ended.exit_code == 2 and ended.stdout == "" and calls().is_empty()
+    expect ended.stderr.contains("registries.json") and all_files() == before
   })
 }
 

@@ -4,7 +4,7 @@ import ./fake_registries {
   Call, Registries, Reply, calls, calls_to, come_back_in, forbidden, forget_calls, listed, names,
   not_listed, script, set_usual, silence, slack, unavailable,
 }
-import ./reports { alone, entries_for, entry_for, skipped }
+import ./reports { entries_for, entry_for, skipped }
 import ./scenes { list_of, number_of, search_taking, top_two, with_list }
 
 with scenarios

@@ -141,3 +141,21 @@ test "a carriage return counts in line numbers, and is saved as a line feed" {
     expect read_file("hold.txt") == "985112345678902,K1\n985112345678901,K2\n12,K4\n012345678,K5\n"
   })
 }
+
+test "a form feed or U+2028 doesn't end a line" {
+  form_feed_line = "985112345678902,K1\u{c}985112345678901,K2"
+  with_list([], "{form_feed_line}\r\n\t\n012345678,K3\u{2028}K4\r012*345*678,\tK5", () => {
+    refuse_connections(["National"])
+    expect run_command("-d 45ms --list hold.txt --again hold.txt") == CommandResult {
+      exit_code: 6,
+      stdout: "Line 1: K1�985112345678901,K2\n{unreachable("985112345678902", ["National"])}\n"
+        + "Line 2\nBAD NUMBER: \"�\" wasn't searched.\n\n"
+        + "Line 3: K3�K4\n{unreachable("012345678", ["National"])}\n"
+        + "Line 4: �K5 (same chip as line 3)\n{unreachable("012345678", ["National"])}\n"
+        + "Total 4: 0 match, 0 provisional, 0 unregistered, 3 inconclusive, 1 bad.\n",
+    }
+
+    expect read_file("hold.txt")
+      == "{form_feed_line}\n\t\n012345678,K3\u{2028}K4\n012*345*678,\tK5\n"
+  })
+}

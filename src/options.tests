@@ -1,9 +1,10 @@
 // Tests the command line, by running the whole program.
-import server/scenarios { Peers, read_file, run_command, write_file }
+import server/scenarios { CommandResult, Peers, read_file, run_command, write_file }
 import ./fake_registries { Registries, calls, listed, names, set_usual, silence }
-import ./reports { entry_for }
+import ./reports { entry_for, refused, unreachable }
 import ./scenes {
-  all_files, list_of, ranking_file, search_taking, top_two, with_chip_listed_at, with_list,
+  all_files, list_of, number, ranking_file, refuse_connections, search_taking, top_two,
+  with_chip_listed_at, with_list,
 }
 
 with scenarios
@@ -25,6 +26,26 @@ test "nobody is asked unless there's just one chip or one list that can be read"
   with_list(top_two, list_of(1), () => {
     ended = run_command(arguments)
     expect ended.exit_code == 2 and ended.stdout == "" and calls().is_empty()
+  })
+}
+
+test "a command line is refused for its first mistake, and nothing is saved" {
+  (arguments, message) = each(
+    ("-d soon --again hold.txt", "give either CHIP or --list (see --help)"),
+    ("--again hold.txt {number}", "--again needs --list (see --help)"),
+    ("--again hold.txt -d soon {number}", "--again needs --list (see --help)"),
+    (
+      "-d soon 12",
+      "--deadline has to be a length of time, such as 250ms, 30s or 1h30m (see --help)",
+    ),
+    ("--deadline 45ms -d 0s {number}", "--deadline: has to be more than zero (see --help)"),
+    ("-r absent.json 12", "a chip number has 15 digits, 9 digits or 10 hexadecimal characters"),
+    ("-r absent.json --list absent.txt", `"absent.json" can't be read: no such file or folder`),
+    ("--list absent.txt", `the list couldn't be read: "absent.txt": no such file or folder`),
+  )
+  with_list(["first"], "{number},K1\n", () => {
+    expect run_command(arguments) == refused(message)
+    expect read_file("hold.txt") == "{number},K1\n" and calls().is_empty()
   })
 }
 
@@ -89,5 +110,13 @@ test "the last of several deadlines counts" {
       "--list hold.txt --deadline 1s -d {each("3s", "0s", "soon")} --deadline=2s",
     ).exit_code == 6
     expect search_taking(0s, "--list hold.txt --deadline 1s -d {each("0s", "soon")}").exit_code == 2
+  })
+}
+
+test "deadlines before the last aren't checked" {
+  with_chip_listed_at([], () => {
+    refuse_connections(["National"])
+    expect run_command("-d soon --deadline 0s --deadline=45ms {number}")
+      == CommandResult { exit_code: 5, stdout: unreachable(number, ["National"]) }
   })
 }

@@ -66,9 +66,14 @@ test "names may differ by case alone, and a refused connection is named as the r
 }
 
 test "one address can't stand for two registries by being spelled in two ways" {
-  respelled = each("https://A.Example/api", "https://a.example:443/api", "https://a.example/api/")
+  (url, respelled) = each(
+    ("https://a.example/api", "https://A.Example/api"),
+    ("https://a.example/api", "https://a.example:443/api"),
+    ("https://a.example/api", "https://a.example/api/"),
+    ("http://localhost/api", "http://LocalHost:80/api/"),
+  )
   with_chip_listed_at([], () => {
-    expect search_with([named_url("a", "https://a.example/api"), named_url("b", respelled)])
+    expect search_with([named_url("a", url), named_url("b", respelled)])
       == refused("a and b have the same url")
   })
 }
@@ -112,6 +117,17 @@ test "a name to skip is matched just as it's written" {
   with_chip_listed_at([], () => {
     entries = [named_url(lookalike, peer_address("first")), named_url(name, peer_address("second"))]
     expect search_with(entries, option) == alone(:inconclusive(skipped(name)))
+  })
+}
+
+test "skipped registries keep their ranks among those that didn't answer" {
+  names_in_file: List<Text> = ["-x", "National", "County"]
+  entries = List.filled_by(3, rank => named_url(names_in_file[rank], "http://127.0.0.1:1/{rank}"))
+  gaps = skipped("-x") + connection_refused("National") + skipped("County")
+  with_chip_listed_at([], () => {
+    write_file("conf/all.json", "[{entries.join(",")}]")
+    expect run_command("-r conf/all.json --skip=-x --skip County -d 45ms '0a1b 2c3d 4e'")
+      == alone(:inconclusive(gaps), "0A1B2C3D4E")
   })
 }
 
