@@ -25,7 +25,7 @@ table kind_of(verdict: Verdict?) -> Kind {
   none                     => :bad
 }
 
-fn Entry.is_settled(self) -> Bool { kind_of(@verdict).is_settled }
+pub fn Entry.is_settled(self) -> Bool { kind_of(@verdict).is_settled }
 
 pub fn Entry.text(self) -> Text {
   // It has just the report that its own chip would have alone.
@@ -59,14 +59,8 @@ fn count(entries: [Entry], kind: Kind) -> Int {
   entries.count(entry => kind_of(entry.verdict) == kind)
 }
 
-spec fn needs_asking_again(entry: Entry) -> Bool {
+pub spec fn needs_asking_again(entry: Entry) -> Bool {
   entry.verdict is not some(:confirmed(_) | :unregistered)
-}
-
-pub fn exit_code(entries: [Entry]) -> u8 {
-  claim result == if any entry in entries { needs_asking_again(entry) } { 6 } else { 0 }
-
-  if entries.all(entry => entry.is_settled()) { 0 } else { 6 }
 }
 
 // The list to ask about again.

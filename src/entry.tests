@@ -1,3 +1,4 @@
+import ./exit_code
 import ./verdict { Gap, Match, Record }
 
 fn on_line_3(written: [u8], verdict: Verdict?) -> Entry {
@@ -38,9 +39,9 @@ test "the total counts each kind of entry" {
 }
 
 test "only matches and unregistered chips are settled" {
-  expect exit_code([]) == 0
-  expect exit_code(entries_with([0, 2])) == 0
-  expect exit_code(entries_with([0, each(1, 3, 4), 2])) == 6
+  expect exit_code.for_list([]) == 0
+  expect exit_code.for_list(entries_with([0, 2])) == 0
+  expect exit_code.for_list(entries_with([0, each(1, 3, 4), 2])) == 6
 }
 
 test "the unsettled lines are kept in order" {

@@ -12,6 +12,7 @@ import ./again_file
 import ./batch
 import ./chip
 import ./entry
+import ./exit_code
 import ./intake
 import ./gate { Gates, Traffic }
 import ./ranking
@@ -52,9 +53,6 @@ fn last_deadline(given: [Text]) -> Duration? { time.parse_duration(given.last() 
 fn Options.deadline(self) -> Duration {
   last_deadline(@deadlines) else panic("it was checked as it was read")
 }
-
-const output_lost: u8 = 1
-const bad_input: u8 = 2
 
 const interrupts: List<unix.SignalKind> = [:int, :term, :hup]
 
@@ -149,10 +147,12 @@ fn search_chip(number: Str, skipped: [Text], deadline: Duration) -> u8 {
   }
 
   scanned = chip.parse(number) else return io.report(
-    bad_input,
+    exit_code.bad_input,
     "chipsearch: a chip number has 15 digits, 9 digits or 10 hexadecimal characters",
   )
-  registries = load_ranking(skipped) catch e { return io.report(bad_input, "chipsearch: {e}") }
+  registries = load_ranking(skipped) catch e {
+    return io.report(exit_code.bad_input, "chipsearch: {e}")
+  }
 
   // The report says why each call failed, so the client needn't log it too.
   (verdict, interrupt) = with Http = client.new_pool(quiet: true) {
@@ -167,10 +167,10 @@ fn search_chip(number: Str, skipped: [Text], deadline: Duration) -> u8 {
   if interrupt is some(signal) { return end_by(signal) }
 
   io.write_stdout(report.text(verdict, scanned)) catch e {
-    return io.report(output_lost, "chipsearch: the result couldn't be written: {e}")
+    return io.report(exit_code.output_lost, "chipsearch: the result couldn't be written: {e}")
   }
 
-  report.exit_code(verdict)
+  exit_code.for_verdict(verdict)
 }
 
 // The list is standard input if it has no path.
@@ -180,7 +180,10 @@ fn search_list(list: Path?, again: Path?, skipped: [Text], deadline: Duration) -
     work_through(list, again, _, deadline) returned :finished(result)
   }
 
-  registries = load_ranking(skipped) catch e { return io.report(bad_input, "chipsearch: {e}") }
+  registries = load_ranking(skipped) catch e {
+    return io.report(exit_code.bad_input, "chipsearch: {e}")
+  }
+
   (ending, interrupt) = with Http = client.new_pool(quiet: true) {
     sockets.until_signal(
       interrupts,
@@ -190,17 +193,18 @@ fn search_list(list: Path?, again: Path?, skipped: [Text], deadline: Duration) -
   }
 
   match (ending, interrupt) {
-    (:finished(exit_code), _) => exit_code
+    (:finished(code), _) => code
     (_, some(signal)) => end_by(signal)
-    (:unreadable(e), none) => io.report(bad_input, "chipsearch: the list couldn't be read: {e}")
+    (:unreadable(e), none) =>
+      io.report(exit_code.bad_input, "chipsearch: the list couldn't be read: {e}")
     (:unreported(e), none) =>
-      io.report(output_lost, "chipsearch: the result couldn't be written: {e}")
+      io.report(exit_code.output_lost, "chipsearch: the result couldn't be written: {e}")
     (:unsaved(e), none) if e.reason is :changed => io.report(
-      output_lost,
+      exit_code.output_lost,
       "chipsearch: the unsettled lines weren't saved, because the --again file has changed",
     )
     (:unsaved(e), none) =>
-      io.report(output_lost, "chipsearch: the unsettled lines couldn't be saved: {e}")
+      io.report(exit_code.output_lost, "chipsearch: the unsettled lines couldn't be saved: {e}")
     (:interrupted, none) => panic("only a signal cancels the report")
   }
 }
@@ -225,8 +229,8 @@ fn work_through(
       and any io.Reader.read_all(_, _) returned contents { lines == intake.parse(contents) }
   }
 
-  claim if result is :finished(exit_code) {
-    any batch.run(_, _, _) returned entries { exit_code == entry.exit_code(entries) }
+  claim if result is :finished(code) {
+    any batch.run(_, _, _) returned entries { code == exit_code.for_list(entries) }
   }
 
   // Nothing is saved until the whole report is written, and then just its unsettled lines are.
@@ -260,7 +264,7 @@ fn work_through(
     }
   }
 
-  :finished(entry.exit_code(entries))
+  :finished(exit_code.for_list(entries))
 }
 
 fn end_by(signal: unix.SignalKind) -> u8 {

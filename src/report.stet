@@ -1,15 +1,7 @@
-// Words a verdict for shelter staff, and gives it an exit code for scripts.
+// Words a verdict for shelter staff.
 import printf
 import ./chip { Chip }
 import ./verdict { Gap, Match, Verdict }
-
-// No verdict has 1 or 2, so a run that went wrong can't be taken for one.
-pub table exit_code(verdict: Verdict) -> u8 {
-  :confirmed(_)      => 0
-  :provisional(_, _) => 3
-  :unregistered      => 4
-  :inconclusive(_)   => 5
-}
 
 spec fn lines_for(gaps: [Gap]) -> [u8] {
   gaps.flat_map(gap => "  {printable(gap.registry)}: {printable(gap.reason)}\n".bytes)
