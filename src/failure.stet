@@ -1,11 +1,9 @@
-// The ways in which a run can end with no result, and what the user is told of each.
-import cli
+// What can go wrong once the options have been accepted, and what the user is told of each.
 import io
 import unix
 import ./exit_code { bad_input, output_lost }
 
 pub type Failure =
-  | bad_options(cli.Error)
   | bad_number
   | bad_registries(problem: LogLine)
   | unreadable_list(io.Error)
@@ -16,7 +14,6 @@ pub type Failure =
 // Returns the exit code.
 pub fn Failure.report(self) -> u8 {
   (code, message): (u8, LogLine) = match self {
-    :bad_options(e) => return cli.report(e)
     :bad_number => (bad_input, "a chip number has 15 digits, 9 digits or 10 hexadecimal characters")
     :bad_registries(problem) => (bad_input, problem)
     :unreadable_list(e) => (bad_input, "the list couldn't be read: {e}")

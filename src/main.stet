@@ -6,6 +6,7 @@ import settings
 import time
 import ./chip
 import ./chip_command
+import ./failure { Failure }
 import ./list_command
 import ./options { Options }
 import ./ranking
@@ -65,7 +66,12 @@ pub fn main() -> u8 {
     }
   }
 
-  run(options.read()) catch e { e.report() }
+  run(options.read()) catch e {
+    match e {
+      cli.Error(mistake) => cli.report(mistake)
+      Failure(failure) => failure.report()
+    }
+  }
 }
 
 fn run(request: options.Request) -> u8 {

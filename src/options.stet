@@ -41,10 +41,7 @@ pub type Subject = one_chip(Chip) | list(list: Path?, again: Path?)
 pub fn read() -> Request {
   // A second --list, --again or --registries is refused, since it would silently take the first
   // one's place. --skip and --deadline may be repeated, as their fields collect every value.
-  given = cli.read<Options>("chipsearch", reject_repeats: true) catch e {
-    fail Failure.bad_options(e)
-  }
-
+  given = cli.read<Options>("chipsearch", reject_repeats: true)
   deadline = last_deadline(given.deadlines)
   subject: Subject = if given.chip is some(number) {
     :one_chip(chip.parse(number) else fail Failure.bad_number)
@@ -64,7 +61,7 @@ fn last_deadline(given: [Text]) -> Duration {
   deadline
 }
 
-fn refusal(message: LogLine) -> Failure { :bad_options(cli.invalid("chipsearch", message)) }
+fn refusal(message: LogLine) -> cli.Error { cli.invalid("chipsearch", message) }
 
 pub fn load_ranking(skipped: [Text]) -> Ranking {
   ranking.from_entries(read_registries(), skipped) catch e { fail Failure.bad_registries("{e}") }
