@@ -35,6 +35,22 @@ test "what goes wrong after a status doesn't change whether it's retried" {
   expect is_retried(damaged) == is_retried(web.reply(status))
 }
 
+test "a 200 reply that's of no use is retried if it's old, or may have been cut off" {
+  (body, truncated) = each(
+    ("<html>", false),
+    (`{"chip":"012345679","status":"no_record"}`, false),
+    (`{"chip":"012345678","status":"no_record","pet":"Rex"}`, false),
+    (`{"chip":"012345678","status":"no_record"}`, true),
+  )
+  maybe_truncated = each(false, true)
+  response = web.Response { status: 200, body: copy body.bytes, truncated, maybe_truncated }
+  expect is_retried(:response(response)) == maybe_truncated
+
+  headers = web.Headers { head: copy "Age: 61\r\n".bytes }
+  expect is_retried(:response(web.Response { ..response, headers }))
+    == (maybe_truncated or body.contains("Rex"))
+}
+
 test "a call that isn't sent is retried if a shortage or the network may be why" {
   cause: web.NotSent = each(:too_many, :tls_unavailable, :refused(:other), :peer_closed, :timed_out)
   expect is_retried(:not_sent(cause))
