@@ -42,8 +42,8 @@ pub fn Pace.next_backup_step(edit self, now: MonotonicTime, hold_left: Duration)
   :call(replace(edit @backup_timeout, @backup_timeout * 2))
 }
 
-pub fn Pace.end_backup(edit self, now: MonotonicTime, may_be_brief: Bool) {
+pub fn Pace.end_backup(edit self, now: MonotonicTime, is_worth_retrying: Bool) {
   @is_backup_open = false
   due = @backup_due else return
-  @backup_due = if may_be_brief { max(due, now + time_between_backups) } else { none }
+  @backup_due = if is_worth_retrying { max(due, now + time_between_backups) } else { none }
 }

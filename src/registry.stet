@@ -6,7 +6,7 @@ import web
 import ./chip { Chip }
 import ./gate { Ticket }
 import ./pace { Pace }
-import ./reply
+import ./reply { Fault, Outcome }
 import ./verdict { Answer }
 
 pub data Registry { name: Text, site: web.Site, is_skipped: Bool = false }
@@ -42,11 +42,11 @@ pub fn Registry.ask(self, chip: Chip, ticket: Ticket) -> Answer {
 
   // A stalled connection looks just like a slow registry. Hanging up would lose the slow registry's
   // answer, and waiting would never retry the stall, so the call stays open while others are made.
-  (answer, backup) = with Pacing = Pace.new() {
+  (outcome, backup) = with Pacing = Pace.new() {
     tasks.all(
       () => {
         heard = @call_with_retries(chip, ticket)
-        if heard is not :missing(_) or not Pacing.give_up() { tasks.cancel_siblings() }
+        if heard is not :failed(_) or not Pacing.give_up() { tasks.cancel_siblings() }
         heard
       },
       () => {
@@ -57,35 +57,40 @@ pub fn Registry.ask(self, chip: Chip, ticket: Ticket) -> Answer {
     )
   }
 
-  combine(answer, backup)
+  combine(outcome, backup)
 }
 
 // Both calls can be answered at the same moment. If they disagree, the pet has an owner.
-table combine(answer: Answer, backup: Answer?) -> Answer {
-  :found(_)        | _                             => answer
-  :missing(reason) | some(:missing(backup_reason)) => :missing(both_reasons(reason, backup_reason))
-  _                | none or some(:missing(_))     => answer
-  _                | some(other)                   => other
+table combine(outcome: Outcome, backup: Outcome?) -> Answer {
+  :found(record) | _                        => :found(record)
+  _              | some(:found(record))     => :found(record)
+  :no_record     | _                        => :no_record
+  _              | some(:no_record)         => :no_record
+  :failed(fault) | some(:failed(on_backup)) => :missing(both_reasons(fault, on_backup))
+  :failed(fault) | none                     => :missing(fault.reason)
 }
 
-fn both_reasons(reason: Str, backup_reason: Str) -> Text {
-  if reason.contains(backup_reason) {
-    reason
+// If both got an old copy, that's said once.
+fn both_reasons(fault: Fault, on_backup: Fault) -> Text {
+  if fault.kind == on_backup.kind {
+    fault.reason
   } else {
-    "{reason} (on a backup call, {backup_reason})"
+    "{fault.reason} (on a backup call, {on_backup.reason})"
   }
 }
 
-fn Registry.call_with_retries(self, chip: Chip, ticket: Ticket) -> Answer {
+fn Registry.call_with_retries(self, chip: Chip, ticket: Ticket) -> Outcome {
   claim every Registry.call(_, _, _) returned sent {
     (if reply.lists(sent, chip) { result is :found(_) })
-      and (if reply.gives(sent, chip, :no_record) { result is not :missing(_) })
+      and (if reply.gives(sent, chip, :no_record) { result is not :failed(_) })
   }
 
-  if not ticket.wait_for_first_call() { return :missing("it couldn't be asked in time") }
+  if not ticket.wait_for_first_call() {
+    return :failed(Fault { kind: :brief, reason: "it couldn't be asked in time" })
+  }
 
   var retries = backoff.Backoff.new(Int.max_value(), first_retry_delay, max_retry_delay)
-  var if_time_runs_out = "time ran out"
+  var if_time_runs_out = Fault { kind: :brief, reason: "time ran out" }
   loop {
     Pacing.begin_main_call(Clock.monotonic())
     sent = @call(chip, forever)
@@ -95,24 +100,27 @@ fn Registry.call_with_retries(self, chip: Chip, ticket: Ticket) -> Answer {
     note_requested_wait(sent, ticket)
     ticket.end_call()
 
-    answer = reply.read(sent, chip)
-    :missing(reason) = answer else return answer
-    if tasks.is_canceled() { return :missing(if_time_runs_out) }
-    if not may_be_brief(sent, answer) { return answer }
-    if not ticket.wait_for_retry(retries.next_delay()) { return answer }
-    if_time_runs_out = "time ran out on a retry (before that, {reason})"
+    outcome = reply.read(sent, chip)
+    :failed(fault) = outcome else return outcome
+    if tasks.is_canceled() { return :failed(if_time_runs_out) }
+    if not fault.kind.is_worth_retrying { return outcome }
+    if not ticket.wait_for_retry(retries.next_delay()) { return outcome }
+    if_time_runs_out = Fault {
+      ..fault,
+      reason: "time ran out on a retry (before that, {fault.reason})",
+    }
   }
 }
 
 // Goes on until there's a clear answer, it's canceled or the registry has been given up on. The
-// only failure that it reports is an old copy.
-fn Registry.call_as_backup(self, chip: Chip, ticket: Ticket) -> Answer? {
+// only fault that it reports is an old copy.
+fn Registry.call_as_backup(self, chip: Chip, ticket: Ticket) -> Outcome? {
   claim every Registry.call(_, _, _) returned sent {
     (if reply.lists(sent, chip) { result is some(:found(_)) })
       and (if reply.gives(sent, chip, :no_record) { result is some(:found(_) | :no_record) })
   }
 
-  var failure: Answer? = none
+  var old_copy: Outcome? = none
   while not tasks.is_canceled() {
     match Pacing.next_backup_step(Clock.monotonic(), ticket.hold_left()) {
       :stop => break
@@ -120,35 +128,16 @@ fn Registry.call_as_backup(self, chip: Chip, ticket: Ticket) -> Answer? {
       :call(timeout) => {
         sent = @call(chip, timeout)
         note_requested_wait(sent, ticket)
-        answer = reply.read(sent, chip)
-        if answer is not :missing(_) { return answer }
-        if answer == reply.old_copy { failure = answer }
-        Pacing.end_backup(Clock.monotonic(), may_be_brief(sent, answer))
+        outcome = reply.read(sent, chip)
+        :failed(fault) = outcome else return outcome
+        if fault.kind is :old_copy { old_copy = outcome }
+        Pacing.end_backup(Clock.monotonic(), fault.kind.is_worth_retrying)
       }
     }
   }
 
-  failure
+  old_copy
 }
-
-// Whether a call that gave no answer could give one if it were made again.
-fn may_be_brief(sent: web.SendResult, answer: Answer) -> Bool {
-  if answer == reply.old_copy { return true }
-
-  match sent {
-    // A reply with no stated length may be unreadable only because the connection dropped.
-    :response(response) if response.status == 200 => response.maybe_truncated
-    :response(response) => is_brief_status(response.status)
-    :truncated(status, _) => status == 200 or is_brief_status(status)
-    :too_large(status, _) => is_brief_status(status)
-    :not_sent(:tls_unavailable) => true  // A handshake that's short of open files ends so too.
-    :not_sent(cause) => not cause.is_lasting()
-    :lost(_) | :timed_out => true
-    :invalid(_) | :canceled(_) => false
-  }
-}
-
-fn is_brief_status(status: u16) -> Bool { status is 408 | 429 | 500..=599 }
 
 fn note_requested_wait(sent: web.SendResult, ticket: Ticket) {
   :response(response) = sent else return

@@ -2,14 +2,16 @@ import ./chip as chips
 import ./gate { Gates, Traffic }
 import ./verdict { Record }
 
-const rex = Answer.found(Record { pet: "Rex" })
+const rex = Record { pet: "Rex" }
+const down = Outcome.failed(Fault { kind: :brief, reason: "down" })
+const cached = Outcome.failed(Fault { kind: :old_copy, reason: "old" })
 
 test "when a call and its backup both end, a match beats no record, which beats no answer" {
-  expect combine(rex, Answer.no_record) == rex
-  expect combine(:no_record, rex) == rex
-  expect combine(:missing("down"), Answer.no_record) == :no_record
-  expect combine(:no_record, reply.old_copy) == :no_record
-  expect combine(:missing("down"), none) == :missing("down")
+  expect combine(:found(rex), Outcome.no_record) == :found(rex)
+  expect combine(:no_record, Outcome.found(rex)) == :found(rex)
+  expect combine(down, Outcome.no_record) == :no_record
+  expect combine(:no_record, cached) == :no_record
+  expect combine(down, none) == :missing("down")
 }
 
 // Whether a registry that first replies with `sent` is called again.

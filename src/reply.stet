@@ -6,8 +6,18 @@ import ./verdict { Answer, Detail, Record }
 
 const max_age_seconds = 60
 
-// The pet may have been registered since this "no record" was given, so it's worth asking again.
-pub const old_copy = Answer.missing("its reply was an old copy from a cache")
+// What one call came to.
+pub type Outcome = found(Record) | no_record | failed(Fault)
+
+// Why a call gave no answer. The reason is worded for the report.
+pub data Fault { kind: FaultKind, reason: Text }
+
+// An old copy is a "no record" from a cache. The pet may have been registered since it was given.
+pub table FaultKind | is_worth_retrying: Bool {
+  lasting           | false
+  brief             | true
+  old_copy          | true
+}
 
 type Status = registered | no_record
 
@@ -95,37 +105,55 @@ pub spec fn gives(sent: web.SendResult, chip: Chip, answer: Answer) -> Bool {
   }
 }
 
-pub fn read(sent: web.SendResult, chip: Chip) -> Answer {
+pub fn read(sent: web.SendResult, chip: Chip) -> Outcome {
   claim (result is :no_record) == gives(sent, chip, :no_record)
   claim (result is :found(_)) == lists(sent, chip)
-  claim if result is :found(_) { gives(sent, chip, result) }
+  claim if result is :found(record) { gives(sent, chip, :found(record)) }
 
   // The harm: a "no record" that says it's over a minute old never counts, however large the age.
   claim if result is :no_record {
     every age in stated_ages(sent) { value_of_digits(age, 10) <= 60 }
   }
 
-  // The client's own words would be that TLS is turned off, which it never is here.
-  if sent is :not_sent(:tls_unavailable) {
-    return :missing("not sent, because TLS couldn't start, perhaps for lack of open files")
+  match sent {
+    :response(response) if response.status == 200 => read_200(response, chip)
+    // A 404 isn't "no record", since a wrong address or a proxy gives one for every chip.
+    :response(response) =>
+      failed(kind_of_status(response.status), "it replied with HTTP status {response.status}")
+    :truncated(200, _) | :lost(_) | :timed_out => failed(:brief, sent.describe())
+    :truncated(status, _) | :too_large(status, _) => failed(kind_of_status(status), sent.describe())
+    // The client takes this to mean that TLS is turned off, which it never is here. A handshake
+    // that's short of open files ends so too.
+    :not_sent(:tls_unavailable) =>
+      failed(:brief, "not sent, because TLS couldn't start, perhaps for lack of open files")
+    :not_sent(cause) if not cause.is_lasting() => failed(:brief, sent.describe())
+    :not_sent(_) | :invalid(_) | :canceled(_) => failed(:lasting, sent.describe())
   }
+}
 
-  :response(response) = sent else return :missing(sent.describe())
+fn failed(kind: FaultKind, take reason: Text) -> Outcome { :failed(Fault { kind, reason }) }
 
-  // A 404 isn't "no record", since a wrong address or a proxy gives one for every chip.
-  if response.status != 200 {
-    return :missing("it replied with HTTP status {response.status}")
+table kind_of_status(status: u16) -> FaultKind {
+  408 or 429 or 500..=599 => :brief
+  else                    => :lasting
+}
+
+fn read_200(response: web.Response, chip: Chip) -> Outcome {
+  // A reply with no stated length may be of no use only because the connection dropped.
+  kind: FaultKind = if response.maybe_truncated { :brief } else { :lasting }
+
+  if response.truncated { return failed(kind, "its reply was cut short") }
+  body = parse_body(response.body) else return failed(kind, "its reply couldn't be understood")
+  if body.chip.upper_ascii() != chip.number {
+    return failed(kind, "its reply was about another chip")
   }
-
-  if response.truncated { return :missing("its reply was cut short") }
-  body = parse_body(response.body) else return :missing("its reply couldn't be understood")
-  if body.chip.upper_ascii() != chip.number { return :missing("its reply was about another chip") }
 
   match body.status {
     :registered => :found(body.record)
-    :no_record if may_be_old(response.headers) => old_copy
+    :no_record if may_be_old(response.headers) =>
+      failed(:old_copy, "its reply was an old copy from a cache")
     :no_record if body.record == Record {} => :no_record
-    :no_record => :missing("its reply denied having a record, but gave details from one")
+    :no_record => failed(kind, "its reply denied having a record, but gave details from one")
   }
 }
 

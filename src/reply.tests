@@ -2,8 +2,17 @@ import ./chip as chips
 
 fn scanned() -> Chip { chips.parse("012345678") else panic("it has nine digits") }
 
+// What a report would be given. registry.tests checks which faults are retried.
+fn answer_in(sent: web.SendResult, chip: Chip) -> Answer {
+  match read(sent, chip) {
+    :found(record) => :found(record)
+    :no_record => :no_record
+    :failed(fault) => :missing(fault.reason)
+  }
+}
+
 fn read_reply(status: u16, body: Str) -> Answer {
-  read(:response(web.Response { status, body: copy body.bytes }), scanned())
+  answer_in(:response(web.Response { status, body: copy body.bytes }), scanned())
 }
 
 const no_record = `{"chip":"012345678","status":"no_record"}`
@@ -18,7 +27,7 @@ test "a record is read, with whichever details it has" {
 }
 
 fn read_members(members: [u8]) -> Answer {
-  read(:response(web.Response { status: 200, body: concat(["\{", members, "}"]) }), scanned())
+  answer_in(:response(web.Response { status: 200, body: concat(["\{", members, "}"]) }), scanned())
 }
 
 const listed = `"chip":"012345678","status":"registered"`
@@ -158,7 +167,7 @@ test "a reply that's cut off anywhere is no answer" {
 
 test "a reply that's too long is no answer, however it begins" {
   response = web.Response { status: 200, body: copy no_record.bytes, truncated: true }
-  expect read(:response(response), scanned()) == :missing("its reply was cut short")
+  expect answer_in(:response(response), scanned()) == :missing("its reply was cut short")
 }
 
 test "a reply about another chip is no answer" {
@@ -175,7 +184,7 @@ test "a reply's chip may differ in the case of a to f, and in nothing else" {
     given = "{"aBcDeF0189"[..at]}{Char(u8(code))}{"AbCdEf0189"[at + 1..]}"
     body = json.object().put("chip", given).put("status", status).finish()
     is_same = code == "ABCDEF0189"[at] or code == "abcdef0189"[at]
-    expect read(:response(web.Response { status: 200, body: body.into_bytes() }), hex_chip)
+    expect answer_in(:response(web.Response { status: 200, body: body.into_bytes() }), hex_chip)
       == if is_same { answer } else { :missing("its reply was about another chip") }
   }
 }
@@ -196,7 +205,7 @@ test "a reply that contradicts itself is no answer" {
 
 fn read_with_headers(lines: [u8], body: Str) -> Answer {
   headers = web.Headers { head: concat([lines, "\r\n"]) }
-  read(:response(web.Response { status: 200, headers, body: copy body.bytes }), scanned())
+  answer_in(:response(web.Response { status: 200, headers, body: copy body.bytes }), scanned())
 }
 
 const from_cache = Answer.missing("its reply was an old copy from a cache")
@@ -223,5 +232,5 @@ test "an old no record is an old copy, even if it gives details" {
 
 test "silence is no answer" {
   sent: web.SendResult = each(:timed_out, :canceled(200), :lost(:no_response), :not_sent(:denied))
-  expect read(sent, scanned()) is :missing(_)
+  expect answer_in(sent, scanned()) is :missing(_)
 }
