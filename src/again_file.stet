@@ -2,19 +2,25 @@
 import file_changes { Snapshot }
 import io
 
-pub type State = missing | holds(List<u8>) | not_a_file | unreadable(io.Error)
+// A Snapshot has the file's bytes, or none if it's missing.
+pub type State = seen(Snapshot) | not_a_file | unreadable(io.Error)
 
 // A failure is kept for `save`, so that the list is still searched and reported.
 pub fn look_at(file: Path) -> State {
-  claim if result is :holds(bytes) { io.read(file) returned (bytes) }
-  claim if result is :missing { io.stat(file) returned none }
+  claim if result is :seen(snapshot) {
+    if snapshot.bytes is some(bytes) {
+      io.read(file) returned (bytes)
+    } else {
+      io.stat(file) returned none
+    }
+  }
 
   stat = io.stat(file) catch e { return :unreadable(e) }
-  found = stat else return :missing
+  found = stat else return :seen(Snapshot { bytes: none })
   if found.kind is not :file or names_a_device(file) { return :not_a_file }
 
   bytes = io.read(file) catch e { return :unreadable(e) }
-  :holds(bytes)
+  :seen(Snapshot { bytes })
 }
 
 // /dev/stdout and the like look like files when the shell has sent them to one.
@@ -38,13 +44,7 @@ pub fn save(file: Path, before: State, contents: [u8]) {
   }
 
   claim before replace_or_restore(path, previous, saved) {
-    path == file
-      and saved == contents
-      and if previous is some(bytes) {
-        before is :holds(held) and held == bytes
-      } else {
-        before is :missing
-      }
+    path == file and before == :seen(previous) and saved == contents
   }
 
   now = look_at(file)
@@ -52,13 +52,12 @@ pub fn save(file: Path, before: State, contents: [u8]) {
     (:unreadable(e), _) | (_, :unreadable(e)) => fail e
     _ if now != before => fail io.error(file, :changed)
     (:not_a_file, _) => io.save(file, contents)
-    (:missing, _) => replace_or_restore(file, none, contents)
-    (:holds(previous), _) => replace_or_restore(file, previous, contents)
+    (:seen(previous), _) => replace_or_restore(file, previous, contents)
   }
 }
 
 // A save can fail at its last sync, when it has already replaced the file.
-fn replace_or_restore(file: Path, previous: List<u8>?, contents: [u8]) {
+fn replace_or_restore(file: Path, previous: Snapshot, contents: [u8]) {
   claim never uses files except [
     files.read,
     Snapshot.replace_if_unchanged,
@@ -72,19 +71,19 @@ fn replace_or_restore(file: Path, previous: List<u8>?, contents: [u8]) {
 
   // The harm: it only ever replaces what was there, or puts that back in place of its own lines.
   claim before Snapshot.remove_if_unchanged(expected, path) {
-    path == file and expected.bytes == contents and previous is none
+    path == file and expected.bytes == contents and previous.bytes is none
   }
 
   claim before Snapshot.replace_if_unchanged(expected, path, saved, _) {
     path == file
-      and ((expected.bytes == previous and saved == contents)
-        or (expected.bytes == contents and previous == saved))
+      and ((expected == previous and saved == contents)
+        or (expected.bytes == contents and previous.bytes == saved))
   }
 
-  Snapshot { bytes: previous }.replace_if_unchanged(file, contents) catch e {
+  previous.replace_if_unchanged(file, contents) catch e {
     if e.reason is :changed { fail e }
 
-    restore(file, contents, previous) catch _ {
+    restore(file, previous, contents) catch _ {
       fail io.Error { ..e, path: "{e.path} (which may have been replaced)" }
     }
 
@@ -92,11 +91,18 @@ fn replace_or_restore(file: Path, previous: List<u8>?, contents: [u8]) {
   }
 }
 
-fn restore(file: Path, unwanted: [u8], previous: List<u8>?) {
-  if not io.exists(file) or io.read(file) != unwanted or previous == unwanted { return }
+// Undoes a failed save of `contents`, if that replaced the file.
+fn restore(file: Path, previous: Snapshot, contents: [u8]) {
+  // If the file doesn't hold them, the save stopped before it was replaced, or somebody has changed
+  // it since. Either way, it isn't ours to touch.
+  holds_contents = io.exists(file) and io.read(file) == contents
+  if not holds_contents { return }
 
-  saved = Snapshot { bytes: unwanted }
-  if previous is some(held) {
+  // If it held them before too, there's nothing to undo.
+  if previous.bytes == contents { return }
+
+  saved = Snapshot { bytes: contents }
+  if previous.bytes is some(held) {
     saved.replace_if_unchanged(file, held)
   } else {
     saved.remove_if_unchanged(file)
