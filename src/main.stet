@@ -51,9 +51,9 @@ pub fn main() -> u8 {
 
   // It searches all the registries in the user's file, in that order, and skips just those named.
   claim before search.run(searched, _, _) {
-    any settings.read_json<List<ranking.Entry>>(_, _) returned entries {
+    any settings.read_json<List<ranking.NamedUrl>>(_, _) returned named_urls {
       any cli.read<Options>(_, _, _, _, _) returned given {
-        ranking.follows(searched, entries, given.skip)
+        ranking.follows(searched, named_urls, given.skip)
       }
     }
   }

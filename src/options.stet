@@ -64,13 +64,13 @@ fn last_deadline(given: [Text]) -> Duration {
 fn refusal(message: LogLine) -> cli.Error { cli.invalid("chipsearch", message) }
 
 pub fn load_ranking(skipped: [Text]) -> Ranking {
-  ranking.from_entries(read_registries(), skipped) catch e { fail Failure.bad_registries("{e}") }
+  ranking.from_file(read_registries(), skipped) catch e { fail Failure.bad_registries("{e}") }
 }
 
 // The closure can't capture anything, so it reads the command line again.
-fn read_registries() -> List<ranking.Entry> {
+fn read_registries() -> List<ranking.NamedUrl> {
   settings.load(() => {
     file = cli.given<Options>().registries?.path() else default_registries
-    settings.read_json<List<ranking.Entry>>(file)
+    settings.read_json<List<ranking.NamedUrl>>(file)
   })
 }

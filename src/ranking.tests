@@ -45,7 +45,7 @@ test "a faulty list of registries is refused whole" {
 }
 
 test "names may differ by case alone, and a refused connection is named as the reason" {
-  (scanned, plain, entries, gaps): (Text, Text, List<Text>, Text) = each(
+  (scanned, plain, named_urls, gaps): (Text, Text, List<Text>, Text) = each(
     (
       "0a1b-2c3d-4e",
       "0A1B2C3D4E",
@@ -60,7 +60,7 @@ test "names may differ by case alone, and a refused connection is named as the r
     ),
   )
   with_chip_listed_at([], () => {
-    write_file("registries.json", "[{entries.join(",")}]")
+    write_file("registries.json", "[{named_urls.join(",")}]")
     expect run_command("--deadline 45ms {scanned}") == alone(:inconclusive(gaps), plain)
   })
 }
@@ -115,17 +115,21 @@ test "a name to skip is matched just as it's written" {
     ("-x", "x", "--skip=-x"),
   )
   with_chip_listed_at([], () => {
-    entries = [named_url(lookalike, peer_address("first")), named_url(name, peer_address("second"))]
-    expect search_with(entries, option) == alone(:inconclusive(skipped(name)))
+    named_urls = [
+      named_url(lookalike, peer_address("first")),
+      named_url(name, peer_address("second")),
+    ]
+    expect search_with(named_urls, option) == alone(:inconclusive(skipped(name)))
   })
 }
 
 test "skipped registries keep their ranks among those that didn't answer" {
   names_in_file: List<Text> = ["-x", "National", "County"]
-  entries = List.filled_by(3, rank => named_url(names_in_file[rank], "http://127.0.0.1:1/{rank}"))
+  named_urls =
+    List.filled_by(3, rank => named_url(names_in_file[rank], "http://127.0.0.1:1/{rank}"))
   gaps = skipped("-x") + connection_refused("National") + skipped("County")
   with_chip_listed_at([], () => {
-    write_file("conf/all.json", "[{entries.join(",")}]")
+    write_file("conf/all.json", "[{named_urls.join(",")}]")
     expect run_command("-r conf/all.json --skip=-x --skip County -d 45ms '0a1b 2c3d 4e'")
       == alone(:inconclusive(gaps), "0A1B2C3D4E")
   })
