@@ -1,6 +1,6 @@
 // Chip numbers. Every registry would truthfully have no record of a mistyped one, so a number that
 // can't be a chip's is refused before anybody is asked.
-import ./verdict
+import ./spacing { is_space }
 
 // A number in the one spelling that's sent to registries.
 pub type Chip { pub readonly number: Text } where is_chip_number(number)
@@ -62,4 +62,4 @@ pub fn parse(scanned: Str) -> Chip? {
   if is_chip_number(number) { Chip { number } } else { none }
 }
 
-fn is_separator(char: Char) -> Bool { verdict.is_space(char) or char is '-' | '.' | '*' }
+fn is_separator(char: Char) -> Bool { is_space(char) or char is '-' | '.' | '*' }

@@ -1,6 +1,6 @@
 // Reads a list of animals. Each line has a chip number, and optionally a comma and a label.
 import ./chip { Chip }
-import ./verdict { is_space }
+import ./spacing { is_space, trim_spaces }
 
 // A line that isn't blank. It's kept as bytes, so that it can be saved just as it was written.
 pub data Line { number: Int, written: List<u8> }
@@ -119,17 +119,3 @@ pub fn distinct_chips(lines: [Line]) -> List<Chip> {
 }
 
 fn is_blank(written: [u8]) -> Bool { written.utf8_lossy().chars.all(is_space) }
-
-fn trim_spaces(text: Str) -> Text {
-  var start: Int? = none, end = 0, at = 0
-  for char in text.chars {
-    if not is_space(char) {
-      start = start else at
-      end = at + char.utf8_size()
-    }
-
-    at += char.utf8_size()
-  }
-
-  if start is some(first) { text[first..end] } else { "" }
-}

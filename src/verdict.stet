@@ -1,4 +1,5 @@
 // Decides what the registries' answers add up to. Every list here is in rank order, best first.
+import ./spacing { is_space }
 
 // What a registry holds about a pet. It may withhold any of it.
 pub data Record { pet: Detail? = none, owner: Detail? = none, contact: Detail? = none }
@@ -6,9 +7,6 @@ pub data Record { pet: Detail? = none, owner: Detail? = none, contact: Detail? =
 // A detail that's given has more than spaces. A tab or a line break is more, and is shown as
 // U+FFFD.
 pub type Detail = Text where it.chars.any(char => not is_space(char))
-
-// A space is the same in a detail, a chip number and a list. A no-break one counts, but not a tab.
-pub fn is_space(char: Char) -> Bool { char.is_space() and not char.is_unsafe_to_print() }
 
 // How asking one registry ended. Anything but a clear reply is `missing`.
 pub type Answer = found(Record) | no_record | missing(reason: Text)
