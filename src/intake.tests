@@ -40,7 +40,7 @@ test "rows with any mix of endings are read back, each with its own number" (
   rows: List<(List<u8>, Ending)>,
   drops_last_ending: Bool,
 ) {
-  var list = copy byte_order_mark.bytes, expected = List<Line>(), number = 0
+  var list = copy "\u{feff}".bytes, expected = List<Line>(), number = 0
   for (bytes, ending) in rows {
     written = bytes.filter(byte => byte is not '\r' | '\n')
     extends_last_ending = list.ends_with("\r") and written.is_empty() and ending is not :cr
