@@ -10,7 +10,7 @@ pub type Gate {
   prefers_retry: Bool = false,
   withdrawn: Set<Int> = Set(),  // chips to pass over when they reach the front of a queue
   next: Int? = none,            // the one chip that may take a place, which keeps calls in order
-  open_calls: Size = 0,
+  open_calls: Size,
   held_until: MonotonicTime = MonotonicTime.distant_past(),  // the end of the latest Retry-After
   turns: tasks.Notify,
   closing: tasks.Notify,  // woken by a Retry-After that passes the deadline
@@ -39,14 +39,19 @@ pub fn Gates.new(registry_count: Size, chip_count: Size) -> Gates {
   Gates { by_rank: List.filled_by(registry_count, _ => Gate.new(chip_count)) }
 }
 
-// The first chip starts with a place, so a chip that's searched alone is always asked about.
+// The first chip needn't queue for its first call, so a chip that's searched alone is always asked
+// about, however short the deadline.
+fn starts_with_a_place(position: Int) -> Bool { position == 0 }
+
 fn Gate.new(chip_count: Size) -> Gate {
-  var first_calls = Deque<Int>()
-  for position in 1..chip_count { first_calls.push_back(position) }
+  var first_calls = Deque<Int>(), open_calls: Size = 0
+  for position in 0..chip_count {
+    if starts_with_a_place(position) { open_calls += 1 } else { first_calls.push_back(position) }
+  }
 
   var gate = Gate {
     first_calls,
-    open_calls: 1,
+    open_calls,
     turns: tasks.Notify.new(),
     closing: tasks.Notify.new(),
   }
@@ -115,7 +120,9 @@ fn Gates.turn_key(self, ticket: Ticket) -> tasks.Notify {
 }
 
 // If this returns true, the chip has a place until `end_call`. If not, it gets no more turns.
-pub fn Ticket.wait_for_first_call(self) -> Bool { @position == 0 or @wait_for_place() }
+pub fn Ticket.wait_for_first_call(self) -> Bool {
+  starts_with_a_place(@position) or @wait_for_place()
+}
 
 // The same, for a retry. The chip holds no place during the delay.
 pub fn Ticket.wait_for_retry(self, delay: Duration) -> Bool {

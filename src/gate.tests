@@ -38,6 +38,11 @@ test "a place that's freed by the deadline goes to nobody" with Traffic = Gates.
   expect were_asked == List.filled_by(20, position => position < 8)
 }
 
+test "only the first chip has a place when there's no time at all" with Traffic = Gates.new(1, 3) {
+  had_places = for_each_chip(3, ticket => tasks.limit_waits(0s, () => ticket.wait_for_first_call()))
+  expect had_places == [true, false, false]
+}
+
 test "a chip that's canceled while it waits is passed over" with Traffic = Gates.new(1, 20) {
   _ = for_each_chip(20, ticket => {
     is_impatient = 8 <= ticket.position < 19
