@@ -1,7 +1,6 @@
 #!/usr/bin/env python3
 # Tests the built program over HTTPS. The certificates are made afresh by the openssl command, and
 # SSL_CERT_FILE has the program trust this test's authority in place of the system's.
-import contextlib
 import json
 import os
 import signal
@@ -10,7 +9,8 @@ import ssl
 import subprocess
 import time
 
-from harness import PORT, Registries, Server, check_framings, expect_result, finish, serve, start
+from harness import PORT, check_framings, expect_result, finish, start
+from registries import Handler, Server
 
 
 def openssl(arguments):
@@ -24,12 +24,11 @@ def make_authority(name):
     openssl(f"req -x509 {NEW_KEY} -subj /CN={name} -keyout {name}.key -out {name}.pem")
 
 
-class TlsRegistries(Registries):
+class TlsHandler(Handler):
     def finish(self):
         super().finish()
         if self.server.sends_close_notify:
-            with contextlib.suppress(OSError):
-                self.connection.unwrap()
+            self.connection.unwrap()
 
 
 class TlsServer(Server):
@@ -37,22 +36,16 @@ class TlsServer(Server):
 
     def finish_request(self, request, address):
         self.connections += 1
-        try:
-            connection = self.context.wrap_socket(request, server_side=True)
-        except OSError:
-            return  # The program refused the certificate, or no longer needs the answer.
-        self.handshakes += 1
-        with connection:
+        with self.context.wrap_socket(request, server_side=True) as connection:
+            self.handshakes += 1
             super().finish_request(connection, address)
 
-    def at(self, *behaviors):
-        return [f"https://localhost:{self.server_port}/{behavior}" for behavior in behaviors]
+    def origin(self):
+        return f"https://localhost:{self.server_port}"
 
 
-def serve_tls(
-    authority="authority", host="localhost", days=1, sends_close_notify=True, handler=TlsRegistries
-):
-    server = TlsServer(("127.0.0.1", 0), handler)
+def serve_tls(authority="authority", host="localhost", days=1, sends_close_notify=True):
+    server = TlsServer(("127.0.0.1", 0), TlsHandler)
     server.sends_close_notify = sends_close_notify
     port = server.server_port
     openssl(f"req {NEW_KEY} -subj /CN={host} -keyout {port}.key -out {port}.csr")
@@ -65,8 +58,7 @@ def serve_tls(
 
     server.context = ssl.SSLContext(ssl.PROTOCOL_TLS_SERVER)
     server.context.load_cert_chain(f"{port}.pem", f"{port}.key")
-    serve(server)
-    return server
+    return server.start()
 
 
 make_authority("authority")
@@ -81,13 +73,13 @@ expect_result(at("unlisted", "unlisted"), 4, "UNREGISTERED")
 expect_result(at("unlisted", "silent"), 5, "  r1: time ran out\n", deadline="3s")
 
 # Broken replies are retried, and never count as "no record".
-for behavior in ["stalls-once", "cut-once", "cut-once-with-no-length"]:
+for behavior in ["stalls_once", "cut_once", "cut_once_with_no_length"]:
     expect_result(at(behavior), 0, "  Owner: Ann Lee\n")
 expect_result(at("unfinished"), 5, "  r0: ", deadline="1s")
 
 # Many servers, Python's among them, hang up without TLS's close_notify.
 at_abrupt = serve_tls(sends_close_notify=False).at
-expect_result(at_abrupt("no-length"), 0, "  Owner: Ann Lee\n", deadline="5s")
+expect_result(at_abrupt("no_length"), 0, "  Owner: Ann Lee\n", deadline="5s")
 check_framings(at)
 check_framings(at_abrupt)
 
@@ -132,24 +124,12 @@ with socket.create_server(("127.0.0.1", PORT)) as listener:
 # Far more handshakes at once than any shelter needs.
 expect_result(at("unlisted") * 100, 4, "UNREGISTERED")
 
-
-class SlowDenials(TlsRegistries):
-    def handle(self):
-        with contextlib.suppress(OSError):  # A canceled call ends with a reset.
-            super().handle()
-
-    def do_GET(self):
-        time.sleep(0.2)
-        body = json.dumps({"chip": self.path.split("/")[-1], "status": "no_record"}).encode()
-        self.reply(body, len(body))
-
-
 # These registries are due 320 calls at once, so the program runs short of open files.
 #
 # This check can meet a known limit in README.md, and fail with INCONCLUSIVE entries: retries can use
 # up the deadline, or a good certificate can be reported as untrusted. That happened in 6 of 256
 # runs, most of them on a busy machine.
-urls = serve_tls(handler=SlowDenials).at(*range(40))
+urls = [f"{url}/{rank}" for rank, url in enumerate(at("slowly_unlisted") * 40)]
 with open("registries.json", "w") as file:
     json.dump([{"name": url, "url": url} for url in urls], file)
 with open("hold.txt", "w") as file:

@@ -7,32 +7,19 @@ import signal
 import subprocess
 import time
 
-from harness import PORT, Registries, Server, finish, serve
+from harness import PORT, finish
+from registries import Handler, Server, call_counts
 
 HOLD = pathlib.Path("hold.txt")
 INTERRUPTED = "chipsearch: interrupted, so there's no result\n"
-asked = []
+
+at = Server(("127.0.0.1", PORT), Handler).start().at
 
 
-# "even" lists the chips with even numbers, and "silent" never replies.
-class AnyChip(Registries):
-    def do_GET(self):
-        _, behavior, _, chip = self.path.split("/")
-        asked.append((behavior, int(chip)))
-        if behavior == "silent":
-            time.sleep(60)
-        else:
-            status = "no_record" if int(chip) % 2 else "registered"
-            body = json.dumps({"chip": chip, "status": status}).encode()
-            self.reply(body, len(body))
-
-
-class QuietServer(Server):
-    def handle_error(self, *_):  # A canceled call ends with a reset.
-        pass
-
-
-serve(QuietServer(("127.0.0.1", PORT), AnyChip))
+# Pet N has chip number N. A pet is here once for each call about it.
+def pets_asked(behavior):
+    calls = call_counts.copy().elements()
+    return sorted(int(call.chip) for call in calls if call.behavior == behavior)
 
 
 def list_of(count):
@@ -40,8 +27,8 @@ def list_of(count):
 
 
 def start(behaviors, lines, deadline, source="hold.txt", options=()):
-    asked.clear()
-    entries = [{"name": name, "url": f"http://127.0.0.1:{PORT}/{name}"} for name in behaviors]
+    call_counts.clear()
+    entries = [{"name": f"r{rank}", "url": f"{url}/{rank}"} for rank, url in enumerate(at(*behaviors))]
     pathlib.Path("registries.json").write_text(json.dumps(entries))
     HOLD.write_text(lines)
     return subprocess.Popen(
@@ -55,30 +42,30 @@ def start(behaviors, lines, deadline, source="hold.txt", options=()):
 
 
 # A silent registry gets the first eight calls and no more, and doesn't delay the other.
-code, stdout, stderr = finish(start(["silent", "even"], list_of(100), "1900ms"))
+code, stdout, stderr = finish(start(["silent", "lists_even_chips"], list_of(100), "1900ms"))
 assert (code, stderr) == (6, ""), (code, stderr)
 assert stdout.endswith("100: 0 match, 50 provisional, 0 unregistered, 50 inconclusive, 0 bad.\n")
-assert stdout.count("  silent: time ran out\n") == 8
-assert stdout.count("  silent: it couldn't be asked in time\n") == 92
-assert sorted(pet for name, pet in asked if name == "silent") == list(range(1, 9)), asked
+assert stdout.count("  r0: time ran out\n") == 8
+assert stdout.count("  r0: it couldn't be asked in time\n") == 92
+assert pets_asked("silent") == list(range(1, 9)), call_counts
 
 # If it's skipped, it gets none, and the run ends long before its deadline.
-process = start(["even", "silent"], list_of(1000), "10m", options=["--skip", "silent"])
+process = start(["lists_even_chips", "silent"], list_of(1000), "10m", options=["--skip", "r1"])
 code, stdout, stderr = finish(process)
 assert (code, stderr) == (6, ""), (code, stderr)
 assert stdout.endswith("500 match, 0 provisional, 0 unregistered, 500 inconclusive, 0 bad.\n")
-assert stdout.count("  silent: it was skipped\n") == 500
-assert sorted(asked) == [("even", pet) for pet in range(1, 1001)], asked
+assert stdout.count("  r1: it was skipped\n") == 500
+assert pets_asked("lists_even_chips") == list(range(1, 1001)) and not pets_asked("silent"), call_counts
 assert HOLD.read_text().splitlines() == list_of(1000).splitlines()[::2]
 
 # An interrupt leaves the file alone, during the search or while the list is being read.
-process = start(["even", "silent"], f"{2:015}\n{1:015}\n{4:015}\n", "10m")
+process = start(["lists_even_chips", "silent"], f"{2:015}\n{1:015}\n{4:015}\n", "10m")
 assert os.read(process.stdout.fileno(), 4096).startswith(b"Line 1\nMATCH: ")
 process.send_signal(signal.SIGINT)
 assert finish(process) == (-signal.SIGINT, "", INTERRUPTED)
 assert HOLD.read_text().count("\n") == 3
 
-process = start(["even"], list_of(1), "10m", source="-")
+process = start(["lists_even_chips"], list_of(1), "10m", source="-")
 process.stdin.write("\n" * 1_000_000)  # This returns once the program is reading.
 process.stdin.flush()
 process.send_signal(signal.SIGINT)
@@ -86,17 +73,17 @@ assert finish(process) == (-signal.SIGINT, "", INTERRUPTED)
 assert HOLD.read_text() == list_of(1)
 
 # So does a report whose reader has gone.
-process = start(["even"], list_of(2000), "10m")
+process = start(["lists_even_chips"], list_of(2000), "10m")
 process.stdout.close()
 assert process.wait(20) == 1
 assert HOLD.read_text() == list_of(2000)
 
 # A reader that's slow, such as a pager, doesn't hold up the search.
-process = start(["even"], list_of(3000), "10m")
+process = start(["lists_even_chips"], list_of(3000), "10m")
 give_up = time.monotonic() + 30
-while ("even", 3000) not in asked and time.monotonic() < give_up:
+while 3000 not in pets_asked("lists_even_chips") and time.monotonic() < give_up:
     time.sleep(0.1)
-was_all_asked = ("even", 3000) in asked
+was_all_asked = 3000 in pets_asked("lists_even_chips")
 code, stdout, stderr = finish(process)
 assert was_all_asked and (code, stderr, HOLD.read_text()) == (0, "", ""), (code, stderr)
 *entries, total = stdout.split("\n\n")
@@ -126,6 +113,6 @@ ended = subprocess.run(command + ["/dev/stderr"], capture_output=True, text=True
 assert (ended.returncode, ended.stdout, ended.stderr) == (6, report, "12\n"), ended
 
 # Far more animals than any shelter has.
-code, stdout, stderr = finish(start(["silent", "even"], list_of(50_000), "3s"))
+code, stdout, stderr = finish(start(["silent", "lists_even_chips"], list_of(50_000), "3s"))
 assert (code, stderr) == (6, "") and stdout.count("\n\n") == 50_000, (code, stderr)
 assert HOLD.read_text() == list_of(50_000)

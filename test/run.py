@@ -3,17 +3,10 @@
 import signal
 import time
 
-from harness import (
-    CHIP, PORT, Registries, Server, call_counts, check_framings, expect_result, finish, serve,
-    stalled_calls, start,
-)
+from harness import CHIP, PORT, check_framings, expect_result, finish, start
+from registries import Call, Handler, Server, call_counts, stalled_calls
 
-serve(Server(("127.0.0.1", PORT), Registries))
-
-
-def at(*behaviors):
-    return [f"http://127.0.0.1:{PORT}/{behavior}" for behavior in behaviors]
-
+at = Server(("127.0.0.1", PORT), Handler).start().at
 
 # An interrupt closes the open calls, and the program ends by that signal.
 process = start(at("silent", "silent"), "10m")
@@ -32,7 +25,7 @@ expect_result(at("unlisted", "silent"), 5, "  r1: time ran out\n", deadline="1s"
 assert 1 <= time.monotonic() - started < 5
 
 # Broken replies are retried, and never count as "no record".
-for behavior in ["stalls-once", "cut-once", "cut-once-with-no-length"]:
+for behavior in ["stalls_once", "cut_once", "cut_once_with_no_length"]:
     expect_result(at(behavior), 0, "  Owner: Ann Lee\n")
 expect_result(at("unfinished"), 5, "  r0: ", deadline="1s")
 expect_result(at("huge"), 5, "  r0: ", deadline="1s")
@@ -40,14 +33,14 @@ check_framings(at)
 
 # These aren't retried. The first two start with a whole "no record", which mustn't count.
 expect_result(at("endless"), 5, "  r0: its reply was cut short\n")
-expect_result(at("endless-with-no-length"), 5, "  r0: its reply was cut short\n")
-expect_result(at("busy-and-cut"), 5, "  r0: it replied with HTTP status 429\n")
-expect_result(at("moved-and-cut", "listed"), 3, " 301", deadline="3s")
-assert call_counts[f"/moved-and-cut/0/chips/{CHIP}"] == 1, call_counts
+expect_result(at("endless_with_no_length"), 5, "  r0: its reply was cut short\n")
+expect_result(at("busy_and_cut"), 5, "  r0: it replied with HTTP status 429\n")
+expect_result(at("moved_and_cut", "listed"), 3, " 301", deadline="3s")
+assert call_counts[Call("moved_and_cut", 0, CHIP)] == 1, call_counts
 
 # A reply that's nearly as large as is allowed, and nested as deeply as it can be.
-expect_result(at("deeply-nested"), 0, "  Owner: Ann Lee\n")
-expect_result(at("deeply-nested-pet"), 0, "]]]\n  Owner: Ann Lee\n")
+expect_result(at("deeply_nested,extra"), 0, "  Owner: Ann Lee\n")
+expect_result(at("deeply_nested,pet"), 0, "]]]\n  Owner: Ann Lee\n")
 
 # Far more registries than any shelter has.
 expect_result(at("unlisted") * 500, 4, "UNREGISTERED")
