@@ -1,7 +1,6 @@
 #!/usr/bin/env python3
 # Tests the built program over HTTPS. The certificates are made afresh by the openssl command, and
 # SSL_CERT_FILE has the program trust this test's authority in place of the system's.
-import json
 import os
 import signal
 import socket
@@ -9,7 +8,9 @@ import ssl
 import subprocess
 import time
 
-from harness import PORT, check_framings, expect_result, finish, start
+from harness import (
+    HOLD, INTERRUPTED, PORT, check_framings, expect_result, finish, list_of, start_chip, start_list,
+)
 from registries import Handler, Server
 
 
@@ -95,7 +96,7 @@ for impostor, reason in [
         (impostor.at("unlisted") + at("listed"), 3),
     ]:
         impostor.connections = impostor.handshakes = 0
-        code, stdout, stderr = finish(start(urls, "10m"))
+        code, stdout, stderr = finish(start_chip(urls))
         gap = f"  r0: not sent, because the peer's certificate {reason}"
         assert code == exit_code and gap in stdout, (code, stdout, stderr)
         assert "  r1: " not in stdout, stdout
@@ -105,13 +106,13 @@ for impostor, reason in [
 with socket.create_server(("127.0.0.1", PORT)) as listener:
     mute = [f"https://localhost:{PORT}/mute"]
     listener.settimeout(20)
-    process = start(mute, "10m")
+    process = start_chip(mute)
     with listener.accept()[0] as connection:
         connection.settimeout(20)
         assert connection.recv(1) == b"\x16"  # This begins a handshake.
         process.send_signal(signal.SIGINT)
         ending = finish(process)
-    assert ending == (-signal.SIGINT, "", "chipsearch: interrupted, so there's no result\n"), ending
+    assert ending == INTERRUPTED, ending
 
     started = time.monotonic()
     expect_result(at("listed") + mute, 0, "registered with r0.\n")
@@ -129,14 +130,8 @@ expect_result(at("unlisted") * 100, 4, "UNREGISTERED")
 # This check can meet a known limit in README.md, and fail with INCONCLUSIVE entries: retries can use
 # up the deadline, or a good certificate can be reported as untrusted. That happened in 6 of 256
 # runs, most of them on a busy machine.
-urls = [f"{url}/{rank}" for rank, url in enumerate(at("slowly_unlisted") * 40)]
-with open("registries.json", "w") as file:
-    json.dump([{"name": url, "url": url} for url in urls], file)
-with open("hold.txt", "w") as file:
-    file.writelines(f"{pet:015}\n" for pet in range(60))
-
-command = 'ulimit -n 256 && exec "$PROGRAM" --list hold.txt --again hold.txt --deadline 30s'
-ended = subprocess.run(command, shell=True, capture_output=True, text=True, timeout=50)
+process = start_list(at("slowly_unlisted") * 40, list_of(60), deadline="30s", max_open_files=256)
+code, stdout, stderr = finish(process, timeout=50)
 total = "Total 60: 0 match, 0 provisional, 60 unregistered, 0 inconclusive, 0 bad.\n"
-assert ended.returncode == 0 and ended.stdout.endswith(total), (ended.stdout[-300:], ended.stderr)
-assert os.path.getsize("hold.txt") == 0
+assert code == 0 and stdout.endswith(total), (stdout[-300:], stderr)
+assert HOLD.read_text() == ""

@@ -3,17 +3,17 @@
 import signal
 import time
 
-from harness import CHIP, PORT, check_framings, expect_result, finish, start
+from harness import CHIP, INTERRUPTED, PORT, check_framings, expect_result, finish, start_chip
 from registries import Call, Handler, Server, call_counts, stalled_calls
 
 at = Server(("127.0.0.1", PORT), Handler).start().at
 
 # An interrupt closes the open calls, and the program ends by that signal.
-process = start(at("silent", "silent"), "10m")
+process = start_chip(at("silent", "silent"))
 calls = [stalled_calls.get(timeout=20) for _ in range(2)]
 process.send_signal(signal.SIGINT)
 ending = finish(process)
-assert ending == (-signal.SIGINT, "", "chipsearch: interrupted, so there's no result\n"), ending
+assert ending == INTERRUPTED, ending
 assert all(hung_up.wait(5) for hung_up in calls)
 
 # Each verdict. A match doesn't wait for the silent registry below it.
