@@ -5,7 +5,7 @@ import pathlib
 import signal
 import subprocess
 
-from registries import BODIES, call_counts
+from registries import call_counts
 
 PORT = int(os.environ["PORT"])
 CHIP = "985112345678901"
@@ -58,16 +58,3 @@ def finish(process, timeout=20):
 def expect_result(urls, exit_code, text, deadline="10m"):
     code, stdout, stderr = finish(start_chip(urls, deadline))
     assert code == exit_code and text in stdout and stderr == "", (urls, code, stdout, stderr)
-
-
-# However a server marks the end of a reply, a whole one counts at once. One that's cut off never
-# counts, and is asked for again.
-def check_framings(at):
-    for framing in ["length", "chunks", "hang-up"]:
-        for reply, exit_code, text in [("listed", 0, "Ann Lee"), ("unlisted", 4, "UNREGISTERED")]:
-            whole = len(BODIES[reply](CHIP))
-            for size in [whole, whole - 1, whole // 2, 0]:
-                urls = at(f"framed,{framing},{reply},{size}")
-                expected = (exit_code, text) if size == whole else (0, "Ann Lee")
-                expect_result(urls, *expected, deadline="5s")
-                assert list(call_counts.values()) == [1 if size == whole else 2], call_counts

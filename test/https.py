@@ -8,9 +8,8 @@ import ssl
 import subprocess
 import time
 
-from harness import (
-    HOLD, INTERRUPTED, PORT, check_framings, expect_result, finish, list_of, start_chip, start_list,
-)
+from checks import check_broken_replies, check_framings, check_verdicts
+from harness import HOLD, INTERRUPTED, PORT, expect_result, finish, list_of, start_chip, start_list
 from registries import Handler, Server
 
 
@@ -67,21 +66,13 @@ make_authority("stranger")
 os.environ["SSL_CERT_FILE"] = os.path.abspath("authority.pem")
 at = serve_tls().at
 
-# Each verdict. A match doesn't wait for the silent registry below it.
-expect_result(at("unlisted", "listed", "silent"), 0, "registered with r1.\n")
-expect_result(at("silent", "listed"), 3, "  r0: time ran out\n", deadline="3s")
-expect_result(at("unlisted", "unlisted"), 4, "UNREGISTERED")
-expect_result(at("unlisted", "silent"), 5, "  r1: time ran out\n", deadline="3s")
-
-# Broken replies are retried, and never count as "no record".
-for behavior in ["stalls_once", "cut_once", "cut_once_with_no_length"]:
-    expect_result(at(behavior), 0, "  Owner: Ann Lee\n")
-expect_result(at("unfinished"), 5, "  r0: ", deadline="1s")
+check_verdicts(at, seconds=3)
+check_broken_replies(at)
+check_framings(at)
 
 # Many servers, Python's among them, hang up without TLS's close_notify.
 at_abrupt = serve_tls(sends_close_notify=False).at
 expect_result(at_abrupt("no_length"), 0, "  Owner: Ann Lee\n", deadline="5s")
-check_framings(at)
 check_framings(at_abrupt)
 
 # A server that can't show that it's the registry is never asked, believed or tried again.

@@ -1,9 +1,9 @@
 #!/usr/bin/env python3
 # Tests the built program with real sockets, time and signals.
 import signal
-import time
 
-from harness import CHIP, INTERRUPTED, PORT, check_framings, expect_result, finish, start_chip
+from checks import check_broken_replies, check_framings, check_verdicts
+from harness import CHIP, INTERRUPTED, PORT, expect_result, finish, start_chip
 from registries import Call, Handler, Server, call_counts, stalled_calls
 
 at = Server(("127.0.0.1", PORT), Handler).start().at
@@ -16,19 +16,8 @@ ending = finish(process)
 assert ending == INTERRUPTED, ending
 assert all(hung_up.wait(5) for hung_up in calls)
 
-# Each verdict. A match doesn't wait for the silent registry below it.
-expect_result(at("unlisted", "listed", "silent"), 0, "registered with r1.\n")
-expect_result(at("silent", "listed"), 3, "  r0: time ran out\n", deadline="3s")
-expect_result(at("unlisted", "unlisted"), 4, "UNREGISTERED")
-started = time.monotonic()
-expect_result(at("unlisted", "silent"), 5, "  r1: time ran out\n", deadline="1s")
-assert 1 <= time.monotonic() - started < 5
-
-# Broken replies are retried, and never count as "no record".
-for behavior in ["stalls_once", "cut_once", "cut_once_with_no_length"]:
-    expect_result(at(behavior), 0, "  Owner: Ann Lee\n")
-expect_result(at("unfinished"), 5, "  r0: ", deadline="1s")
-expect_result(at("huge"), 5, "  r0: ", deadline="1s")
+check_verdicts(at, seconds=1)
+check_broken_replies(at)
 check_framings(at)
 
 # These aren't retried. The first two start with a whole "no record", which mustn't count.
