@@ -118,9 +118,9 @@ expect_result(at("unlisted") * 100, 4, "UNREGISTERED")
 
 # These registries are due 320 calls at once, so the program runs short of open files.
 #
-# This check can meet a known limit in README.md, and fail with INCONCLUSIVE entries: retries can use
-# up the deadline, or a good certificate can be reported as untrusted. That happened in 6 of 256
-# runs, most of them on a busy machine.
+# This check can meet a known limit in README.md, and fail with INCONCLUSIVE entries: retries can
+# use up the deadline, or a good certificate can be reported as untrusted. That happened in 6 of
+# 256 runs, most of them on a busy machine.
 process = start_list(at("slowly_unlisted") * 40, list_of(60), deadline="30s", max_open_files=256)
 code, stdout, stderr = finish(process, timeout=50)
 total = "Total 60: 0 match, 0 provisional, 60 unregistered, 0 inconclusive, 0 bad.\n"

@@ -32,7 +32,8 @@ code, stdout, stderr = finish(process)
 assert (code, stderr) == (6, ""), (code, stderr)
 assert stdout.endswith("500 match, 0 provisional, 0 unregistered, 500 inconclusive, 0 bad.\n")
 assert stdout.count("  r1: it was skipped\n") == 500
-assert pets_asked("lists_even_chips") == list(range(1, 1001)) and not pets_asked("silent"), call_counts
+assert pets_asked("lists_even_chips") == list(range(1, 1001)), call_counts
+assert pets_asked("silent") == [], call_counts
 assert HOLD.read_text().splitlines() == list_of(1000).splitlines()[::2]
 
 # An interrupt leaves the file alone, during the search or while the list is being read.
