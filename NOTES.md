@@ -12,17 +12,19 @@
    remaining calls are canceled. In a list, its entry also waits for those above it.
 5. The search ends by the deadline, whatever the registries do. Until then, the failures that are
    listed below as brief are retried.
-6. An interrupt stops every call, and is never mistaken for a result, even if a match had been found.
+6. An interrupt stops every call, and is never mistaken for a result, even if a match had been
+   found.
 7. A whole reply that says this chip is registered is never lost because of the form of its pet,
    owner or contact. But a detail that stops a reply from being JSON makes it a missing answer, as
    `0555`, `NaN`, or a bare quote or line break in a text does.
-8. No line of my list is lost or mixed up. A finished run gives each line that isn't blank one entry,
-   for its own chip, and saves exactly the unsettled lines. No line leaves the list unsearched because
-   of a repeated option, a mix of line feeds and carriage returns, or a change that's made during
-   the search. README.md's known limits say how an animal can still be lost.
+8. No line of my list is lost or mixed up. A finished run gives each line that isn't blank one
+   entry, for its own chip, and saves exactly the unsettled lines. No line leaves the list
+   unsearched because of a repeated option, a mix of line feeds and carriage returns, or a change
+   that's made during the search. README.md's known limits say how an animal can still be lost.
 9. Each chip in a list gets its result by the same rules as a chip searched alone.
 10. A skipped registry is never called or waited for, but keeps its rank and is a missing answer. So
-    a run with `--skip` never says UNREGISTERED, and a match below a skipped registry is provisional.
+    a run with `--skip` never says UNREGISTERED, and a match below a skipped registry is
+    provisional.
 11. Two columns with a tab between them are never joined into one chip number.
 
 ## Other rules
@@ -99,10 +101,11 @@ These add to what SPEC.md and README.md say, and README.md's known limits apply 
 - If the `--again` file can't be read at the start, the list is still searched and reported, but
   nothing is saved, and the exit code is 1.
 - If the disk fails once the `--again` file has been replaced, the old one is put back. If the disk
-  won't take that either, the new one stays, whole. The exit code is still 1, and a message says that
-  the file may have been replaced.
-- For `--again`, names such as /dev/stdout and /dev/fd/3 are devices, even if the shell has sent them
-  to a file. A file that becomes a pipe, a device or a folder has changed, and so has the reverse.
+  won't take that either, the new one stays, whole. The exit code is still 1, and a message says
+  that the file may have been replaced.
+- For `--again`, names such as /dev/stdout and /dev/fd/3 are devices, even if the shell has sent
+  them to a file. A file that becomes a pipe, a device or a folder has changed, and so has the
+  reverse.
 
 ### Interrupts
 - SIGTERM and SIGHUP act as Ctrl-C does. The program then ends by the signal that it received.
