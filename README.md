@@ -251,7 +251,7 @@ Two things aren't tested at all: a name lookup that stalls, and the system's own
 authorities.
 
 ## Working on it
-src/main.stet reads the options and runs src/chip_command.stet or src/list_command.stet. Each file
+src/main.stet reads the options and runs src/chip_command.stet or src/list_command.stet. Each module
 begins with a comment that says what it's for. NOTES.md has the rules that the program has to keep.
 
     stet prove --thorough
